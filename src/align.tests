@@ -1,0 +1,97 @@
+import ./helpers { scans_of }
+
+// Feeds scans until there's a verdict.
+fn judge(saved: [Scan], fed: [Scan]) -> Verdict {
+  var refeed = Refeed.new(saved)
+  for scan in fed {
+    refeed.add(scan)
+    verdict = refeed.verdict()
+    if verdict is not :undecided { return verdict }
+  }
+
+  :undecided
+}
+
+fn judge_words(saved: Str, fed: Str) -> Verdict { judge(scans_of(saved), scans_of(fed)) }
+
+test "a refeed lines up with the saved tail" {
+  expect judge_words("A B C D E", "C D") == :undecided
+  expect judge_words("A B C D E", "C D E") == :aligned(3)
+  expect judge_words("A B", "A B C") == :aligned(2)
+}
+
+test "a code may be unreadable on either pass, or on both" {
+  expect judge_words("A B ? D E", "B C ? E F") == :aligned(4)
+  expect judge_words("A B C ?", "B C ? E") == :aligned(3)
+  expect judge_words("A B C D", "? C D") == :aligned(3)
+}
+
+test "a refeed with too little in common is refused" {
+  expect judge_words("A B C", "D") == :unsure(:no_match, 0)
+  expect judge_words("A B C", "C D") == :unsure(:too_few_matches, 1)
+  expect judge_words("A B ? ?", "? ? E F") == :unsure(:no_match, 0)
+  expect judge_words("A B C D", "B D C") == :unsure(:no_match, 0)
+}
+
+test "duplicates in the tail need a longer overlap" {
+  expect judge_words("X A B A B", "A B A B") == :unsure(:several_overlaps, 4)
+  expect judge_words("X A B A B", "A B C") == :aligned(2)
+  expect judge_words("X A B A B", "X A B A B") == :aligned(5)
+  expect judge_words("X A A", "A A") == :unsure(:several_overlaps, 2)
+}
+
+test "a longer overlap that has no match yet still gets its turn" {
+  expect judge_words("? ? C A B", "A B") == :undecided
+  expect judge_words("? ? C A B", "A B C A B") == :unsure(:several_overlaps, 5)
+}
+
+test "the advice is a unique barcode beyond the doubt" {
+  expect suggest_start(scans_of("A B C D E"), 0) == 2
+  expect suggest_start(scans_of("A B C D E"), 3) == 1
+  expect suggest_start(scans_of("X ? A B A B"), 0) == 0
+  expect suggest_start(scans_of("A ? B"), 0) == 0
+  expect suggest_start(scans_of(each("", "A", "? A ?", "A B A B")), 0) is none
+}
+
+// Every list of this size over three barcodes and a failed read.
+fn all_lists(size: Int) -> List<List<Scan>> {
+  if size == 0 { return [[]] }
+  all_lists(size - 1).flat_map(list => scans_of("A B C ?").map(scan => list + [scan]))
+}
+
+// Tries each place where the refeed could have begun. Returns none while one is unfinished.
+fn plain_overlaps(saved: [Scan], fed: [Scan]) -> List<(Int, Int)>? {
+  var overlaps = List<(Int, Int)>()
+  for start in 0..saved.size {
+    var matches = 0, conflicts = 0
+    for i, again in fed {
+      if saved.get(start + i) is some(:code(first)) and again is :code(second) {
+        if first == second { matches += 1 } else { conflicts += 1 }
+      }
+    }
+
+    if conflicts > 0 { continue }
+    if start + fed.size < saved.size { return none }
+    if matches > 0 { overlaps.push((saved.size - start, matches)) }
+  }
+
+  overlaps
+}
+
+test "every small case agrees with a plain search" {
+  refeeds = all_lists(each(1..=4))
+  for saved in all_lists(each(0..=4)) {
+    for fed in refeeds {
+      var refeed = Refeed.new(saved)
+      for scan in fed { refeed.add(scan) }
+      verdict = refeed.verdict()
+      match plain_overlaps(saved, fed) {
+        none => expect verdict == :undecided
+        some([]) => expect verdict is :unsure(:no_match, _)
+        some([(_, 1)]) => expect verdict is :unsure(:too_few_matches, _)
+        some([(overlap, _)]) => expect verdict is :aligned(found) and found == overlap
+        some(_) => expect verdict is :unsure(:several_overlaps, _)
+      }
+    }
+  }
+}
