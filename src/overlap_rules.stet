@@ -1,0 +1,87 @@
+// What it means for an overlap to be certain, and why that counts each envelope once. Nothing here
+// runs, and it calls nothing of the code that it judges.
+import ./scans { Barcode, Scan }
+
+pub spec fn could_be_same(first: Scan, second: Scan) -> Bool {
+  first is :unreadable or second is :unreadable or first == second
+}
+
+// The refeed could have begun `overlap` envelopes before the end of the saved list.
+pub spec fn is_possible(saved: [Scan], fed: [Scan], overlap: Int) -> Bool {
+  0 <= overlap <= saved.size and every i in 0..fed.size {
+    if i < overlap { could_be_same(saved[saved.size - overlap + i], fed[i]) }
+  }
+}
+
+// With this overlap, the refeed's envelope `i` gave the same barcode on both passes.
+pub spec fn is_match(saved: [Scan], fed: [Scan], overlap: Int, i: Int) -> Bool {
+  0 <= i < overlap <= saved.size
+    and i < fed.size
+    and fed[i] is :code(_)
+    and saved[saved.size - overlap + i] == fed[i]
+}
+
+pub spec fn has_match(saved: [Scan], fed: [Scan], overlap: Int) -> Bool {
+  any i in 0..overlap { is_match(saved, fed, overlap, i) }
+}
+
+pub spec fn has_two_matches(saved: [Scan], fed: [Scan], overlap: Int) -> Bool {
+  any b in 0..overlap {
+    is_match(saved, fed, overlap, b) and any a in 0..b { is_match(saved, fed, overlap, a) }
+  }
+}
+
+// This overlap has two matches. Any other that's possible has been fed in full, and has none.
+pub spec fn is_certain(saved: [Scan], fed: [Scan], overlap: Int) -> Bool {
+  overlap <= fed.size
+    and is_possible(saved, fed, overlap)
+    and has_two_matches(saved, fed, overlap)
+    and every other in 0..saved.size + 1 {
+      if other != overlap and is_possible(saved, fed, other) {
+        other <= fed.size and not has_match(saved, fed, other)
+      }
+    }
+}
+
+// `tray` is what's printed on the real envelopes, and these scans are a pass over it from `start`.
+spec fn is_pass(scans: [Scan], tray: [Barcode], start: Int) -> Bool {
+  0 <= start and start + scans.size <= tray.size and every i in 0..scans.size {
+    if scans[i] is :code(barcode) { barcode == tray[start + i] }
+  }
+}
+
+// If any refed envelope was read on both passes, a certain overlap is the true one, whatever
+// duplicates the tray has.
+pub proof fn true_if_one_was_reread(
+  tray: [Barcode],
+  saved: [Scan],
+  fed: [Scan],
+  start: Int,
+  overlap: Int,
+  reread: Int,
+) {
+  require is_pass(saved, tray, 0), is_pass(fed, tray, start), is_certain(saved, fed, overlap)
+  require 0 <= reread < fed.size, start + reread < saved.size
+  require saved[start + reread] is :code(_), fed[reread] is :code(_)
+  claim overlap == saved.size - start
+
+  prove is_match(saved, fed, saved.size - start, reread)
+  prove is_possible(saved, fed, saved.size - start)
+}
+
+// Wherever the refeed began, even past the saved list, a certain overlap is the true one unless the
+// tray has two pairs of true duplicates that are equally far apart.
+pub proof fn true_unless_duplicates_mimic_it(
+  tray: [Barcode],
+  saved: [Scan],
+  fed: [Scan],
+  start: Int,
+  overlap: Int,
+) {
+  require is_pass(saved, tray, 0), is_pass(fed, tray, start), is_certain(saved, fed, overlap)
+
+  spec assumed = saved.size - overlap
+  claim assumed == start or any b in 0..overlap {
+    tray[assumed + b] == tray[start + b] and any a in 0..b { tray[assumed + a] == tray[start + a] }
+  }
+}
