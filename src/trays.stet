@@ -20,14 +20,68 @@ pub type Tray {
   pub readonly copies: Map<Barcode, Int> = Map(),
   pub readonly hand_count: Size? = none,
 }
+  claim if @hand_count is some(total) {
+    @scans.count(scan => scan is :code(_)) + @scans.count(scan => scan is :unreadable) == total
+  }
+  claim every barcode: Barcode {
+    (@copies.get(barcode) else 0) == @scans.count(scan => scan == :code(barcode))
+  }
+
+spec fn shows(event: Event, barcode: Barcode) -> Bool {
+  match event {
+    :counted(scan) | :held(scan) => scan == :code(barcode)
+    :aligned(_, fed) => fed.has(:code(barcode))
+    :restarted | :closed(_) => false
+  }
+}
+
+// `now` is `was` with the refeed's last envelopes added. The first `overlap` add none.
+spec fn is_spliced(was: [Scan], fed: [Scan], overlap: Int, now: [Scan]) -> Bool {
+  start = was.size - overlap
+  0 <= start and overlap <= fed.size and now.size == start + fed.size and every at in 0..now.size {
+    now[at]
+      == if at < start or (at < was.size and was[at] is :code(_)) {
+        was[at]
+      } else {
+        fed[at - start]
+      }
+  }
+}
 
 pub fn Tray.new() -> Tray { Tray {} }
 pub fn Tray.is_closed(self) -> Bool { @hand_count is not none }
 pub fn Tray.readable(self) -> Int { @scans.count(scan => scan is :code(_)) }
 pub fn Tray.unreadable(self) -> Int { @scans.count(scan => scan is :unreadable) }
 
-// A refused event changes nothing.
+// This is the only way to change a tray.
 pub fn Tray.apply(edit self, event: Event) {
+  claim if (old @hand_count) is not none { fails }
+  claim if fails { identical(self, old self) }
+  claim if succeeds {
+    match event {
+      :counted(scan) => @scans == old @scans + [scan]
+      :aligned(overlap, fed) => is_spliced(old @scans, fed, overlap, @scans)
+      :restarted => @scans.is_empty()
+      :held(_) | :closed(_) => @scans == old @scans
+    }
+  }
+
+  // A tray closes exactly when it's asked to, with the right count.
+  claim if event is :closed(total) and (old @hand_count) is none {
+    succeeds == (total == @scans.size)
+  }
+
+  claim if succeeds {
+    if event is :closed(total) { @hand_count == total } else { @hand_count is none }
+  }
+
+  // No barcode that was seen is overlooked or forgotten, and none is made up.
+  claim if succeeds {
+    every barcode: Barcode {
+      @copies.has(barcode) == ((old @copies).has(barcode) or shows(event, barcode))
+    }
+  }
+
   if @is_closed() { fail Refusal.already_closed }
   match event {
     :counted(scan) => @count(scan)
@@ -39,6 +93,8 @@ pub fn Tray.apply(edit self, event: Event) {
 }
 
 fn Tray.count(edit self, scan: Scan) {
+  proved require @hand_count is none
+
   @scans.push(scan)
   if scan is :code(barcode) { @copies.increment(barcode) }
 }
@@ -48,12 +104,29 @@ fn Tray.see(edit self, scan: Scan) {
 }
 
 fn Tray.splice(edit self, overlap: Size, fed: [Scan]) {
+  proved require @hand_count is none
+
   if overlap > @scans.size or overlap > fed.size or not align.fits(@scans, fed, overlap) {
     fail Refusal.overlap_conflicts
   }
 
   start = @scans.size - overlap
+  spec was = self
   for i, scan in fed {
+    invariant @hand_count is none and @scans.size == max(was.scans.size, start + i)
+    invariant every at in 0..@scans.size {
+      @scans[at]
+        == if at < start or at >= start + i or (at < was.scans.size and was.scans[at] is :code(_)) {
+          was.scans[at]
+        } else {
+          fed[at - start]
+        }
+    }
+
+    invariant every barcode: Barcode {
+      @copies.has(barcode) == (was.copies.has(barcode) or fed[..i].has(:code(barcode)))
+    }
+
     if i < overlap { @reread(start + i, scan) } else { @count(scan) }
   }
 }
@@ -69,6 +142,8 @@ fn Tray.reread(edit self, at: Size, scan: Scan) {
 }
 
 fn Tray.restart(edit self) {
+  proved require @hand_count is none
+
   @scans.clear()
   for _, edit count in @copies { count = 0 }
 }
