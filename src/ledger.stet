@@ -1,0 +1,142 @@
+// Every tray, and the barcodes that staff have to look at.
+import ./scans { Barcode }
+import ./trays { Event, Tray }
+
+const name_bytes = ascii_set_where(c => c is 'a'..='z' | 'A'..='Z' | '0'..='9' | '-' | '_')
+
+pub type TrayName = Text
+  where not it.is_empty() and it.bytes.all(c => name_bytes.has(c)),
+    "may only have letters, digits, - and _"
+
+pub type Ledger { pub readonly trays: Map<TrayName, Tray> = Map() }
+
+// Envelopes are numbered from 1. There's no number if the barcode was seen but isn't on the list.
+pub data Place { tray: TrayName, number: Int? }
+
+pub fn Ledger.new() -> Ledger { Ledger {} }
+
+// A tray that hasn't been used yet starts out open and empty.
+pub fn Ledger.apply(edit self, name: TrayName, event: Event) {
+  claim every other: TrayName {
+    if other != name { identical(@trays.get(other), (old @trays).get(other)) }
+  }
+
+  claim if (old @trays).get(name) is some(was) and was.is_closed() {
+    fails and identical(@trays.get(name), some(was))
+  }
+
+  @trays.get_or_insert(name, Tray.new()).apply(event)
+}
+
+// Returns the trays besides `name` in which this barcode was seen.
+pub fn Ledger.other_trays(self, name: TrayName, barcode: Barcode) -> List<TrayName> {
+  claim every other: TrayName {
+    result.has(other) == (other != name and @was_seen(other, barcode))
+  }
+
+  var others = List<TrayName>()
+  for other, tray in @trays {
+    if other != name and tray.copies.has(barcode) { others.push(other) }
+  }
+
+  others
+}
+
+spec fn Ledger.was_seen(self, name: TrayName, barcode: Barcode) -> Bool {
+  @trays.get(name) is some(tray) and tray.copies.has(barcode)
+}
+
+spec fn Ledger.is_listed_twice(self, name: TrayName, barcode: Barcode) -> Bool {
+  @trays.get(name) is some(tray) and tray.scans.count(scan => scan == :code(barcode)) > 1
+}
+
+// Returns the barcodes that were seen in two trays, or are on two envelopes of one.
+pub fn Ledger.duplicates(self) -> Set<Barcode> {
+  claim every barcode: Barcode, name: TrayName, other: TrayName {
+    if name != other and @was_seen(name, barcode) and @was_seen(other, barcode) {
+      result.has(barcode)
+    }
+  }
+
+  claim every barcode: Barcode, name: TrayName {
+    if @is_listed_twice(name, barcode) { result.has(barcode) }
+  }
+
+  claim every barcode in result { @has_twin(barcode) }
+
+  var seen = Set<Barcode>(), flagged = Set<Barcode>()
+  for _, tray in @trays {
+    invariant every barcode: Barcode, name: TrayName {
+      if not _rest.has(name) and @was_seen(name, barcode) { seen.has(barcode) }
+    }
+
+    invariant every barcode in seen {
+      any name: TrayName { not _rest.has(name) and @was_seen(name, barcode) }
+    }
+
+    invariant every barcode: Barcode, name: TrayName, other: TrayName {
+      if name != other
+          and not _rest.has(name)
+          and not _rest.has(other)
+          and @was_seen(name, barcode)
+          and @was_seen(other, barcode) {
+        flagged.has(barcode)
+      }
+    }
+
+    invariant every barcode: Barcode, name: TrayName {
+      if not _rest.has(name) and @is_listed_twice(name, barcode) { flagged.has(barcode) }
+    }
+
+    invariant every barcode in flagged { @has_twin(barcode) }
+
+    add_sightings(tray.copies, edit seen, edit flagged)
+  }
+
+  flagged
+}
+
+spec fn Ledger.has_twin(self, barcode: Barcode) -> Bool {
+  any name: TrayName {
+    @was_seen(name, barcode)
+      and (@is_listed_twice(name, barcode)
+        or any other: TrayName { other != name and @was_seen(other, barcode) })
+  }
+}
+
+fn add_sightings(copies: Map<Barcode, Int>, edit seen: Set<Barcode>, edit flagged: Set<Barcode>) {
+  claim every barcode: Barcode {
+    seen.has(barcode) == ((old seen).has(barcode) or copies.has(barcode))
+  }
+
+  claim every barcode: Barcode {
+    flagged.has(barcode)
+      == ((old flagged).has(barcode)
+        or (copies.get(barcode) is some(count) and (count > 1 or (old seen).has(barcode))))
+  }
+
+  for barcode, count in copies {
+    is_new = seen.add(barcode)
+    if count > 1 or not is_new { flagged.add(barcode) }
+  }
+}
+
+// Returns everywhere that each of these barcodes was seen.
+pub fn Ledger.places(self, barcodes: Set<Barcode>) -> Map<Barcode, List<Place>> {
+  var found = Map<Barcode, List<Place>>()
+  for name, tray in @trays {
+    for at, scan in tray.scans {
+      if scan is :code(barcode) and barcodes.has(barcode) {
+        found.get_or_insert(barcode, []).push(Place { tray: name, number: at + 1 })
+      }
+    }
+
+    for barcode, count in tray.copies {
+      if count == 0 and barcodes.has(barcode) {
+        found.get_or_insert(barcode, []).push(Place { tray: name, number: none })
+      }
+    }
+  }
+
+  found
+}
