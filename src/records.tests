@@ -1,0 +1,66 @@
+import ./helpers { scans_of }
+
+fn journal_of(changes: [List<Event>]) -> Text {
+  var position = Position.start(), ledger = Ledger.new(), text: Text = header
+  position.replay(header, edit ledger)
+  for events in changes {
+    text += position.write(Record { at: Moment.epoch(), tray: "T1", events })
+  }
+
+  text
+}
+
+fn sample() -> Text {
+  journal_of([
+    [:counted(:code("A")), :counted(:unreadable), :counted(:code("C"))],
+    [:held(:code("A")), :aligned(3, scans_of("A B C"))],
+    [:closed(3)],
+  ])
+}
+
+fn replayed(contents: [u8]) -> Ledger {
+  var position = Position.start(), ledger = Ledger.new()
+  position.replay(contents, edit ledger)
+  ledger
+}
+
+test "what's written replays" {
+  ledger = replayed(sample())
+  expect ledger.trays.get("T1") is some(tray)
+    and tray.scans == scans_of("A B C")
+    and tray.is_closed()
+}
+
+test "a journal that's cut anywhere replays up to its last whole line" {
+  whole = sample()
+  for size in header.size..=whole.size {
+    var position = Position.start(), ledger = Ledger.new()
+    position.replay(whole.bytes[..size], edit ledger)
+    expect whole.bytes[..size].find_last('\n') == position.end - 1
+  }
+}
+
+test "zeros are a torn write in the last line, and damage in any other" {
+  var contents = copy sample().bytes
+  contents[contents.size - 5] = 0
+  expect replayed(contents).trays.get("T1")?.is_closed() == false
+  contents[header.size + 5] = 0
+  expect replayed(contents) fails Damaged { line: 2 }
+}
+
+test "any flipped bit before the last line's end is damage" {
+  whole = sample()
+  for at in 0..whole.size - 1 {
+    var contents = copy whole.bytes
+    contents[at] ^= 1
+    expect replayed(contents) fails Damaged { .. }
+  }
+}
+
+test "a missing line, or an event that the rules refuse, is damage" {
+  whole = sample()
+  lines = whole.lines()
+  expect replayed("{lines[0]}\n{lines[1]}\n{lines[3]}\n") fails Damaged { line: 3 }
+  expect replayed(journal_of([[:closed(1)]])) fails Damaged { line: 2 }
+  expect replayed("") fails Damaged { line: 1 }
+}
