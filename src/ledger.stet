@@ -140,3 +140,26 @@ pub fn Ledger.places(self, barcodes: Set<Barcode>) -> Map<Barcode, List<Place>> 
 
   found
 }
+
+// A ledger while one tray is being changed. It keeps the events, so none can be left unsaved.
+pub type Draft {
+  pub readonly ledger: Ledger,
+  pub readonly name: TrayName,
+  events: List<Event> = [],
+}
+
+pub fn Draft.new(take ledger: Ledger, name: TrayName) -> Draft {
+  _ = ledger.trays.get_or_insert(name, Tray.new())
+  Draft { ledger, name }
+}
+
+pub fn Draft.tray(self) -> read Tray {
+  @ledger.trays.get(@name) else panic("Draft.new adds the tray")
+}
+
+pub fn Draft.record(edit self, take event: Event) {
+  @ledger.apply(@name, event)
+  @events.push(event)
+}
+
+pub fn Draft.finish(take self) -> (Ledger, List<Event>) { (@ledger, @events) }

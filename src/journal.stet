@@ -1,0 +1,85 @@
+// The intake folder on disk. Every scanner's recorder adds to one journal, taking turns by its
+// flock, and each reads what the others have added before it decides anything.
+import crc
+import io
+import ./ledger { Draft, Ledger, TrayName }
+import ./records { Position, Record }
+
+pub type Trouble = not_set_up | rewritten
+
+pub program_only unique type Journal {
+  folder: Path,
+  pub readonly ledger: Ledger,
+  position: Position,
+  bookmark: io.Bookmark? = none,
+}
+
+fn journal_path(folder: Path) -> Path { "{folder}/journal" }
+
+// Leaves a journal that's already there as it is.
+pub fn create(folder: Path) {
+  io.make_folders(folder)
+  io.save_new(journal_path(folder), records.header) catch io.Error { reason: :exists, .. } {
+    io.sync(folder)
+  }
+}
+
+// A mistyped folder mustn't start a second journal, which would hide duplicates, so only `create`
+// makes one.
+pub fn Journal.open(folder: Path) -> Journal {
+  file = io.open(journal_path(folder)) catch io.Error { reason: :missing, .. } {
+    fail Trouble.not_set_up
+  }
+
+  // The lock is released before the replay, so that no scanner waits for that.
+  file.lock(shared: true)
+  contents = file.read_all()
+  file.unlock()
+
+  var ledger = Ledger.new(), position = Position.start()
+  position.replay(contents, edit ledger)
+  Journal { folder, ledger, position }
+}
+
+// Lets `decide` add events to an up-to-date ledger, and returns once they're on the disk. After a
+// failure, the ledger may be ahead of the disk, so the Journal mustn't be used again.
+pub fn Journal.change<E>(edit self, name: TrayName, decide: fn(edit Draft) fails E) {
+  claim if succeeds { last io.Appender.sync returned _ }
+  claim if succeeds {
+    after io.Appender.add returned _ { io.Appender.sync returned _ }
+  }
+
+  var log = io.open_appender(journal_path(@folder), @bookmark.take())
+  if log.change is not :same { @catch_up(edit log) }
+
+  var draft = Draft.new(replace(edit @ledger, Ledger.new()), name)
+  decide(edit draft)
+  (ledger, events) = draft.finish()
+  @ledger = ledger
+
+  if not events.is_empty() {
+    log.add(@position.write(Record { at: Clock.now(), tray: name, events }))
+  }
+
+  log.sync()
+  @bookmark = log.into_bookmark()
+}
+
+fn Journal.catch_up(edit self, edit log: io.Appender) {
+  if log.change is :other {
+    var checksum: u32 = 0
+    log.file.read_with(max_bytes: @position.end, piece => checksum = crc.crc32c(checksum, piece))
+    if checksum != @position.checksum { fail Trouble.rewritten }
+  }
+
+  rest = log.file.read_exact(@position.end, log.size - @position.end) else fail Trouble.rewritten
+  @position.replay(rest, edit @ledger)
+  if log.size > @position.end {
+    Log.line("intake: dropped {log.size - @position.end} bytes of a write that a crash cut short")
+    log.cut_to(@position.end)
+  }
+
+  // A run that was killed may have left a line unsynced. If ours reached the disk and that one
+  // didn't, the journal would look damaged.
+  log.sync()
+}

@@ -1,0 +1,53 @@
+import clock { FakeRandom }
+import system { FakeDisk, FakeLog }
+import ./helpers { scans_of }
+import ./scans { Scan }
+
+with Fs, Disk, FileInfo, FileControl = FakeDisk.new(),
+  Random = FakeRandom.new(),
+  Log = FakeLog.new()
+
+fn Journal.count(edit self, name: TrayName, words: Str) {
+  @change(name, (edit draft) => for scan in scans_of(words) { draft.record(:counted(scan)) })
+}
+
+fn saved_scans(name: TrayName) -> List<Scan> {
+  journal = Journal.open("d")
+  journal.ledger.trays.get(name)?.scans else []
+}
+
+test "only create makes a journal, and it leaves an old one alone" {
+  expect Journal.open("d") fails Trouble.not_set_up
+  create("d")
+  var journal = Journal.open("d")
+  journal.count("T1", "A")
+  create("d")
+  expect saved_scans("T1") == scans_of("A")
+}
+
+test "each run sees what the other has added" {
+  create("d")
+  var first = Journal.open("d"), second = Journal.open("d")
+  first.count("T1", "A")
+  second.count("T2", "B")
+  first.count("T1", "B")
+  expect first.ledger.other_trays("T1", "B") == ["T2"]
+  expect saved_scans("T1") == scans_of("A B") and saved_scans("T2") == scans_of("B")
+}
+
+test "a torn end is cut off before the next line is added" {
+  create("d")
+  var journal = Journal.open("d")
+  journal.count("T1", "A")
+  io.save("d/journal", io.read_text("d/journal") + "1234abcd \{\"at")
+  journal.count("T1", "B")
+  expect saved_scans("T1") == scans_of("A B")
+}
+
+test "a run stops if an older journal is put back under it" {
+  create("d")
+  var journal = Journal.open("d")
+  journal.count("T1", "A")
+  io.save("d/journal", records.header)
+  expect journal.count("T1", "B") fails Trouble.rewritten
+}
