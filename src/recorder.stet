@@ -1,0 +1,52 @@
+// Decides what each scan does to a tray: counts it, holds it, or ends a refeed.
+import ./align { Doubt, Refeed }
+import ./overlap_rules { is_certain }
+import ./scans { Scan }
+import ./trays { Event }
+
+// Once it's `unsure`, nobody knows where in the tray the scanner is, until the operator backs up.
+pub type Mode = counting | aligning(Refeed) | unsure(doubt: Doubt, reach: Size)
+
+// Every start counts as a jam too, since envelopes may have gone by while nothing was recording.
+pub fn after_jam(saved: [Scan]) -> Mode {
+  claim if saved.is_empty() {
+    result is :counting
+  } else {
+    result is :aligning(refeed) and refeed.saved == saved and refeed.fed.is_empty()
+  }
+
+  if saved.is_empty() { :counting } else { :aligning(Refeed.new(saved)) }
+}
+
+pub fn Mode.step(edit self, scan: Scan) -> Event {
+  claim match old self {
+    :counting => result == :counted(scan) and self is :counting
+    :unsure(_, _) => result == :held(scan) and self is :unsure(_, _)
+    :aligning(was) => if result is :aligned(overlap, fed) {
+      fed == was.fed + [scan] and is_certain(was.saved, fed, overlap) and self is :counting
+    } else {
+      result == :held(scan)
+        and (self is :unsure(_, _)
+          or (self is :aligning(now) and now.saved == was.saved and now.fed == was.fed + [scan]))
+    }
+  }
+
+  match edit self {
+    :counting => return :counted(scan)
+    :unsure(_, _) => {}
+    :aligning(refeed) => {
+      refeed.add(scan)
+      match refeed.verdict() {
+        :undecided => {}
+        :unsure(doubt, reach) => self = :unsure(doubt, reach)
+        :aligned(overlap) => {
+          event = Event.aligned(overlap, refeed.fed)
+          self = :counting
+          return event
+        }
+      }
+    }
+  }
+
+  :held(scan)
+}
