@@ -5,7 +5,7 @@ import io
 import ./ledger { Draft, Ledger, TrayName }
 import ./records { Position, Record }
 
-pub type Trouble = not_set_up | rewritten
+pub type Trouble = not_set_up | rewritten | tray_busy
 
 pub program_only unique type Journal {
   folder: Path,
@@ -82,4 +82,13 @@ fn Journal.catch_up(edit self, edit log: io.Appender) {
   // A run that was killed may have left a line unsynced. If ours reached the disk and that one
   // didn't, the journal would look damaged.
   log.sync()
+}
+
+// Keeps other runs from changing this tray until the result is dropped. The system releases the
+// lock however the process ends. It's on a folder so that different users can take it.
+pub fn Journal.lock_tray(self, name: TrayName) -> io.Lock {
+  io.make_folders("{@folder}/locks/{name}", durable: false)
+  io.lock("{@folder}/locks/{name}/", 0s) catch io.Error { reason: :busy, .. } {
+    fail Trouble.tray_busy
+  }
 }

@@ -11,7 +11,11 @@ pub type Event =
   | restarted
   | closed(hand_count: Size)
 
-pub type Refusal = already_closed | wrong_count | overlap_conflicts
+pub table Refusal   | message: LogLine {
+  already_closed    | "that tray is already closed"
+  wrong_count       | "the tray doesn't add up to the hand count"
+  overlap_conflicts | "the refeed contradicts the saved list"
+}
 
 // `copies` has every barcode that was ever seen in this tray, and how many of `scans` have it. That
 // is 0 for one that was only held, or was only read before a restart.

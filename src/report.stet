@@ -1,0 +1,80 @@
+// What the operator and the staff are shown.
+import ./align { Doubt }
+import ./ledger { Draft, Ledger, TrayName }
+import ./scans { Scan }
+import ./trays { Event, Tray }
+
+pub fn tally(name: TrayName, tray: Tray) -> Text {
+  state = if tray.is_closed() { "closed" } else { "open" }
+  envelopes = tray.scans.size.with_noun("envelope", "envelopes")
+  "tray {name} is {state}: {envelopes}, {tray.readable()} readable and {tray.unreadable()} unreadable\n"
+}
+
+pub fn status(ledger: Ledger) -> Text {
+  var text = ""
+  for name, tray in ledger.trays { text += tally(name, tray) }
+  text
+}
+
+// Tells the operator where to feed from, at the start and after a jam.
+pub fn instructions(name: TrayName, tray: Tray) -> Text {
+  if tray.scans.is_empty() {
+    return "tray {name} is empty: feed it from its first envelope\n"
+  }
+
+  saved = tray.scans.size.with_noun("envelope", "envelopes")
+  "tray {name} has {saved} saved: {advice(tray, 0, "")}\n"
+}
+
+// `signal` is what the operator has to do between backing up and feeding.
+fn advice(tray: Tray, reach: Size, signal: Str) -> Text {
+  at = align.suggest_start(tray.scans, reach)
+    else return "there's too little to line up with, so use `intake restart` and feed the whole tray"
+
+  "back up to envelope {at + 1} ({tray.scans[at].label()}) or earlier, {signal}and feed again"
+}
+
+table reason(doubt: Doubt) -> Str {
+  :no_match         => "the refeed doesn't match the end of the saved list"
+  :too_few_matches  => "only one barcode matches, and it could be a true duplicate"
+  :several_overlaps => "the refeed fits in more than one place"
+}
+
+pub fn unsure(tray: Tray, doubt: Doubt, reach: Size) -> Text {
+  "UNSURE: {reason(doubt)}\nnot counting: {advice(tray, reach, "send JAM, ")}\n"
+}
+
+// For a refeed that stopped after `fed` scans, with no verdict.
+pub fn unfinished(tray: Tray, fed: Size) -> Text {
+  "UNSURE: the refeed ended before it could be lined up\nnot counted: {advice(tray, fed, "")}\n"
+}
+
+// Describes an event that the draft has just recorded.
+pub fn progress(draft: Draft, event: Event) -> Text {
+  list = draft.tray().scans
+  match event {
+    :counted(scan) => "counted {list.size} {flagged(draft, scan)}\n"
+    :held(scan) => "held {flagged(draft, scan)}\n"
+    :aligned(overlap, fed) => {
+      start = list.size - fed.size
+      var text = "lined up: the refeed began at envelope {start + 1}\n"
+      for at in start..list.size {
+        kind = if at < start + overlap { "rescan" } else { "counted" }
+        text += "{kind} {at + 1} {flagged(draft, list[at])}\n"
+      }
+
+      text
+    }
+    :restarted | :closed(_) => tally(draft.name, draft.tray())
+  }
+}
+
+fn flagged(draft: Draft, scan: Scan) -> Text {
+  :code(barcode) = scan else return scan.label()
+  var warnings = draft.ledger.other_trays(draft.name, barcode).map(other => "seen in tray {other}")
+  if draft.tray().copies.get(barcode) is some(count) and count > 1 {
+    warnings.push("{count} times in this tray")
+  }
+
+  if warnings.is_empty() { barcode } else { "{barcode} DUPLICATE: {warnings.join(", ")}" }
+}

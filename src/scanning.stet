@@ -1,0 +1,72 @@
+// Records a tray from a scanner, for as long as the scanner is open.
+import io
+import ./journal { Journal }
+import ./ledger { Draft, TrayName }
+import ./recorder { Mode }
+import ./report
+import ./scans { Decoder, Message }
+import ./trays { Refusal }
+
+// Returns whether everything that was fed since the last jam was accounted for.
+pub fn record(edit journal: Journal, name: TrayName, take scanner: io.Reader) -> Bool {
+  var mode = Mode.counting, decoder = Decoder.new()
+  change_and_show(edit journal, name, (edit draft) => {
+    if draft.tray().is_closed() { fail Refusal.already_closed }
+    handle(:jam, edit mode, edit draft)
+  })
+
+  // The scans that arrive during one sync share the next, so a slow disk doesn't fall behind.
+  while scanner.next() is some(chunk) {
+    messages = decoder.decode(chunk)
+    if messages.is_empty() { continue }
+    change_and_show(edit journal, name, (edit draft) => {
+      var text = ""
+      for message in messages { text += handle(message, edit mode, edit draft) }
+      text
+    })
+  }
+
+  tray = journal.ledger.trays.get(name) else panic("the first change adds the tray")
+  var summary = "", is_complete = mode is not :unsure(_, _)
+  if mode is :aligning(refeed) and not refeed.fed.is_empty() {
+    summary += report.unfinished(tray, refeed.fed.size)
+    is_complete = false
+  }
+
+  if decoder.is_mid_line() {
+    summary += "not counted: the last scan was cut short\n"
+    is_complete = false
+  }
+
+  io.write_stdout(summary + report.tally(name, tray))
+  is_complete
+}
+
+// Makes a change, and shows the text that `decide` returns once the change is on the disk.
+pub fn change_and_show<E>(
+  edit journal: Journal,
+  name: TrayName,
+  decide: fn(edit Draft) -> Text fails E,
+) {
+  var text = ""
+  journal.change(name, (edit draft) => text = decide(edit draft))
+  io.write_stdout(text)
+}
+
+// Returns what to tell the operator.
+fn handle(message: Message, edit mode: Mode, edit draft: Draft) -> Text {
+  :envelope(scan) = message else {
+    mode = recorder.after_jam(draft.tray().scans)
+    return report.instructions(draft.name, draft.tray())
+  }
+
+  was_aligning = mode is :aligning(_)
+  event = mode.step(scan)
+  draft.record(event)
+  var text = report.progress(draft, event)
+  if was_aligning and mode is :unsure(doubt, reach) {
+    text += report.unsure(draft.tray(), doubt, reach)
+  }
+
+  text
+}
