@@ -15,6 +15,10 @@ pub data Place { tray: TrayName, number: Int? }
 
 pub fn Ledger.new() -> Ledger { Ledger {} }
 
+pub fn Ledger.tray(self, name: TrayName) -> read Tray {
+  @trays.get(name) else panic("only a tray that exists is looked up")
+}
+
 // A tray that hasn't been used yet starts out open and empty.
 pub fn Ledger.apply(edit self, name: TrayName, event: Event) {
   claim every other: TrayName {
@@ -153,9 +157,7 @@ pub fn Draft.new(take ledger: Ledger, name: TrayName) -> Draft {
   Draft { ledger, name }
 }
 
-pub fn Draft.tray(self) -> read Tray {
-  @ledger.trays.get(@name) else panic("Draft.new adds the tray")
-}
+pub fn Draft.tray(self) -> read Tray { @ledger.tray(@name) }
 
 pub fn Draft.record(edit self, take event: Event) {
   @ledger.apply(@name, event)

@@ -1,6 +1,7 @@
 // intake: records trays of envelopes from a barcode scanner, and resumes them after a jam or crash.
 import cli
 import io
+import system
 import ./journal { Journal, Trouble }
 import ./ledger { TrayName }
 import ./records { Damaged }
@@ -12,7 +13,12 @@ import ./trays { Refusal }
 type Command =
   | init(folder: cli.File)                  // set up a folder for the records
   | scan(folder: cli.File, tray: TrayName)  // record a tray, or resume it
-  | status(folder: cli.File)                // list the trays and their counts
+  // commit a tray's list, and flag its duplicates
+  | close(folder: cli.File, tray: TrayName, hand_count: Size)
+  | restart(folder: cli.File, tray: TrayName)  // empty an open tray's list, to feed all of it again
+  | list(folder: cli.File, tray: TrayName)     // print a tray's envelopes in order
+  | duplicates(folder: cli.File)               // print the duplicates in all the trays
+  | status(folder: cli.File)                   // list the trays and their counts
 
 Command is cli.Cli
 
@@ -21,16 +27,53 @@ Command is cli.Cli
 const refused: u8 = 1
 const broken: u8 = 2
 
+data NoSuchTray {}
+data Miscount { message: Text }
+
 fn scan(folder: Path, name: TrayName) -> u8 {
   var intake = Journal.open(folder)
   _lock = intake.lock_tray(name)
   if scanning.record(edit intake, name, io.stdin()) { 0 } else { refused }
 }
 
+// Opens the journal for a command that doesn't start a new tray.
+fn open_with_tray(folder: Path, name: TrayName) -> Journal {
+  intake = Journal.open(folder)
+  if not intake.ledger.trays.has(name) { fail NoSuchTray {} }
+  intake
+}
+
+fn close(folder: Path, name: TrayName, hand_count: Size) {
+  var intake = open_with_tray(folder, name)
+  _lock = intake.lock_tray(name)
+  intake.change(name, (edit draft) => {
+    // A crash may have kept the receipt from being printed, so the same close can be repeated.
+    if draft.tray().hand_count == hand_count { return }
+    draft.record(:closed(hand_count)) catch Refusal.wrong_count {
+      fail Miscount { message: report.miscount(name, draft.tray(), hand_count) }
+    }
+  })
+
+  io.write_stdout(report.receipt(intake.ledger, name))
+}
+
+fn restart(folder: Path, name: TrayName) {
+  var intake = open_with_tray(folder, name)
+  _lock = intake.lock_tray(name)
+  intake.change(name, (edit draft) => draft.record(:restarted))
+  io.write_stdout(report.instructions(name, intake.ledger.tray(name)))
+}
+
 fn run(command: Command) -> u8 {
   match command {
     :init(folder) => journal.create(folder.path())
     :scan(folder, name) => return scan(folder.path(), name)
+    :close(folder, name, hand_count) => close(folder.path(), name, hand_count)
+    :restart(folder, name) => restart(folder.path(), name)
+    :list(folder, name) =>
+      io.write_stdout(report.list(open_with_tray(folder.path(), name).ledger.tray(name)))
+    :duplicates(folder) =>
+      io.write_stdout(report.all_duplicates(Journal.open(folder.path()).ledger))
     :status(folder) => io.write_stdout(report.status(Journal.open(folder.path()).ledger))
   }
 
@@ -42,6 +85,8 @@ fn main() -> u8 {
   run(command) catch e {
     match e {
       Refusal(refusal) => io.report(refused, "intake: {refusal.message}")
+      Miscount(miscount) => io.report(refused, "intake: {system.unquoted_line(miscount.message)}")
+      NoSuchTray(_) => io.report(refused, "intake: nothing has been scanned in that tray")
       Trouble(:tray_busy) =>
         io.report(refused, "intake: that tray is in use, so stop its scan first")
       Trouble(:not_set_up) =>

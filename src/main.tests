@@ -95,3 +95,75 @@ test "a missing or damaged journal, or a bad name, stops the command" with scena
       == CommandResult { exit_code: 2, stderr: "intake: the journal is damaged at line 2\n" }
   })
 }
+
+test "a tray closes only at its hand count, and then stays as it is" with scenarios {
+  with_intake(() => {
+    _ = feed("T1", "A ? C")
+    for count in [2, 4] {
+      expect run_command("close d T1 {count}") == CommandResult {
+        exit_code: 1,
+        stderr: "intake: tray T1 stays open: 2 readable and 1 unreadable make 3, but the hand count is {count}\n",
+      }
+    }
+
+    receipt = CommandResult {
+      stdout: "tray T1 is closed: 3 envelopes, 2 readable and 1 unreadable\n",
+    }
+
+    expect run_command("close d T1 3") == receipt
+    expect run_command("close d T1 3") == receipt
+    for command in ["close d T1 4", "restart d T1", "scan d T1"] {
+      expect run_command(command)
+        == CommandResult { exit_code: 1, stderr: "intake: that tray is already closed\n" }
+    }
+
+    expect run_command("list d T1") == CommandResult { stdout: "1 A\n2 ?\n3 C\n" }
+  })
+}
+
+test "a receipt flags its tray's duplicates, and no rescan" with scenarios {
+  with_intake(() => {
+    _ = feed("T1", "A Z Z")
+    _ = feed("T2", "B ? C D JAM A C D B")
+    expect run_command("close d T2 5").stdout == """
+      tray T2 is closed: 5 envelopes, 5 readable and 0 unreadable
+      DUPLICATE A: tray T1 envelope 1, tray T2 envelope 2
+      DUPLICATE B: tray T2 envelope 1, tray T2 envelope 5
+
+      """
+    expect run_command("duplicates d").stdout == """
+      DUPLICATE A: tray T1 envelope 1, tray T2 envelope 2
+      DUPLICATE Z: tray T1 envelope 2, tray T1 envelope 3
+      DUPLICATE B: tray T2 envelope 1, tray T2 envelope 5
+
+      """
+  })
+}
+
+test "a tray that can't be lined up is restarted, and what it saw is still flagged" with scenarios {
+  with_intake(() => {
+    _ = feed("T1", "A ?")
+    expect feed("T1", "").stdout.contains("use `intake restart`")
+    expect run_command("restart d T1").stdout
+      == "tray T1 is empty: feed it from its first envelope\n"
+    _ = feed("T1", "? B")
+    _ = feed("T2", "A")
+    expect run_command("close d T1 2").stdout == """
+      tray T1 is closed: 2 envelopes, 1 readable and 1 unreadable
+      seen but not on the list: A
+      DUPLICATE A: tray T1 (seen but not on its list), tray T2 envelope 1
+
+      """
+  })
+}
+
+test "only scan starts a tray" with scenarios {
+  with_intake(() => {
+    for command in ["close d T1 0", "restart d T1", "list d T1"] {
+      expect run_command(command)
+        == CommandResult { exit_code: 1, stderr: "intake: nothing has been scanned in that tray\n" }
+    }
+
+    expect run_command("close d T1 -1").exit_code == 2
+  })
+}

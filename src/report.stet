@@ -1,7 +1,7 @@
 // What the operator and the staff are shown.
 import ./align { Doubt }
-import ./ledger { Draft, Ledger, TrayName }
-import ./scans { Scan }
+import ./ledger { Draft, Ledger, Place, TrayName }
+import ./scans { Barcode, Scan }
 import ./trays { Event, Tray }
 
 pub fn tally(name: TrayName, tray: Tray) -> Text {
@@ -14,6 +14,45 @@ pub fn status(ledger: Ledger) -> Text {
   var text = ""
   for name, tray in ledger.trays { text += tally(name, tray) }
   text
+}
+
+pub fn list(tray: Tray) -> Text {
+  var text = ""
+  for at, scan in tray.scans { text += "{at + 1} {scan.label()}\n" }
+  text
+}
+
+pub fn miscount(name: TrayName, tray: Tray, hand_count: Size) -> Text {
+  sum = "{tray.readable()} readable and {tray.unreadable()} unreadable make {tray.scans.size}"
+  "tray {name} stays open: {sum}, but the hand count is {hand_count}"
+}
+
+// What staff get when a tray closes.
+pub fn receipt(ledger: Ledger, name: TrayName) -> Text {
+  tray = ledger.tray(name)
+  var text = tally(name, tray), duplicates = ledger.duplicates()
+  for barcode, count in tray.copies {
+    if count == 0 { text += "seen but not on the list: {barcode}\n" }
+  }
+
+  duplicates.retain(barcode => tray.copies.has(barcode))
+  text + duplicate_lines(ledger, duplicates)
+}
+
+pub fn all_duplicates(ledger: Ledger) -> Text { duplicate_lines(ledger, ledger.duplicates()) }
+
+fn duplicate_lines(ledger: Ledger, barcodes: Set<Barcode>) -> Text {
+  var text = ""
+  for barcode, places in ledger.places(barcodes) {
+    text += "DUPLICATE {barcode}: {places.map(describe_place).join(", ")}\n"
+  }
+
+  text
+}
+
+fn describe_place(place: Place) -> Text {
+  number = place.number else return "tray {place.tray} (seen but not on its list)"
+  "tray {place.tray} envelope {number}"
 }
 
 // Tells the operator where to feed from, at the start and after a jam.

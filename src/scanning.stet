@@ -26,7 +26,7 @@ pub fn record(edit journal: Journal, name: TrayName, take scanner: io.Reader) ->
     })
   }
 
-  tray = journal.ledger.trays.get(name) else panic("the first change adds the tray")
+  tray = journal.ledger.tray(name)
   var summary = "", is_complete = mode is not :unsure(_, _)
   if mode is :aligning(refeed) and not refeed.fed.is_empty() {
     summary += report.unfinished(tray, refeed.fed.size)
@@ -43,11 +43,13 @@ pub fn record(edit journal: Journal, name: TrayName, take scanner: io.Reader) ->
 }
 
 // Makes a change, and shows the text that `decide` returns once the change is on the disk.
-pub fn change_and_show<E>(
+fn change_and_show<E>(
   edit journal: Journal,
   name: TrayName,
   decide: fn(edit Draft) -> Text fails E,
 ) {
+  claim before io.write_stdout(_) { Journal.change returned _ }
+
   var text = ""
   journal.change(name, (edit draft) => text = decide(edit draft))
   io.write_stdout(text)
