@@ -1,5 +1,8 @@
 // These tests run the real main on a simulated machine.
-import server/scenarios { CommandResult, run_command, write_file }
+import server/scenarios {
+  CommandResult, becomes_true, check_all_or_nothing, check_concurrent, power_loss, run_command,
+  start_command, write_file,
+}
 
 fn with_intake(scene: fn()) {
   scenarios.run(main, autostart: false, () => {
@@ -165,5 +168,83 @@ test "only scan starts a tray" with scenarios {
     }
 
     expect run_command("close d T1 -1").exit_code == 2
+  })
+}
+
+test "whatever fails, a command happens completely or not at all" with scenarios {
+  (command, input) = each(("scan d T1", "B C D E F"), ("close d T1 4", ""), ("restart d T1", ""))
+  with_intake(() => {
+    _ = feed("T1", "A B ? D")
+    check_all_or_nothing(command, input: lines_of(input), reads: ["status d", "list d T1"])
+  })
+}
+
+test "what was shown as counted survives, and a refeed then finishes the tray" with scenarios {
+  with_intake(() => {
+    _ = feed("T1", "A B C")
+    shown = simulate(() => {
+      scanner = start_command("scan d T1")
+      for word in ["B", "C", "D", "E", "F"] {
+        scanner.type_text("{word}\n")
+        _ = becomes_true(1s, () => scanner.stdout().contains(" {word}\n"))
+      }
+
+      scanner.close_input()
+      _ = scanner.wait_for_exit(1m)
+      scanner.stdout()
+    })
+
+    power_loss()
+    saved = run_command("list d T1").stdout
+    expect saved.starts_with("1 A\n2 B\n3 C\n")
+    for line in shown.lines() {
+      if line.strip_prefix("counted ") is some(envelope) { expect saved.contains("{envelope}\n") }
+    }
+
+    expect feed("T1", "B C D E F G").exit_code == 0
+    expect run_command("close d T1 7")
+      == CommandResult { stdout: "tray T1 is closed: 7 envelopes, 7 readable and 0 unreadable\n" }
+  })
+}
+
+test "two commands at once act as if one ran after the other" with scenarios {
+  commands = ["close d T1 3", "restart d T1", "close d T2 2", "duplicates d"]
+  (first, second) = (commands[each(0..commands.size)], commands[each(0..commands.size)])
+  with_intake(() => {
+    _ = feed("T1", "A B C")
+    _ = feed("T2", "A D")
+    check_concurrent(first, second, reads: ["status d", "duplicates d"], busy: ["in use"])
+  })
+}
+
+test "two scanners at once can't both miss a duplicate" with scenarios {
+  with_intake(() => {
+    check_concurrent(
+      "scan d T1",
+      "scan d T2",
+      reads: ["list d T1", "list d T2"],
+      first_input: "A\nB\n",
+      second_input: "C\nA\n",
+    )
+  })
+}
+
+test "a tray that's being scanned is kept from other commands until its recorder dies"
+    with scenarios {
+  with_intake(() => {
+    scanner = start_command("scan d T1")
+    scanner.type_text("A\nB\n")
+    expect becomes_true(1s, () => scanner.stdout().contains("counted 2 B"))
+    for command in ["scan d T1", "close d T1 2", "restart d T1"] {
+      expect run_command(command) == CommandResult {
+        exit_code: 1,
+        stderr: "intake: that tray is in use, so stop its scan first\n",
+      }
+    }
+
+    expect run_command("list d T1").stdout == "1 A\n2 B\n"
+    scanner.signal(:kill)
+    _ = scanner.wait_for_exit(1s)
+    expect run_command("close d T1 2").exit_code == 0
   })
 }
