@@ -1,11 +1,12 @@
 // The intake folder on disk. Every scanner's recorder adds to one journal, taking turns by its
 // flock, and each reads what the others have added before it decides anything.
 import crc
+import file_details
 import io
 import ./ledger { Draft, Ledger, TrayName }
 import ./records { Position, Record }
 
-pub type Trouble = not_set_up | rewritten | tray_busy
+pub type Trouble = not_set_up | rewritten | tray_busy | scanner_busy
 
 pub program_only unique type Journal {
   folder: Path,
@@ -84,11 +85,19 @@ fn Journal.catch_up(edit self, edit log: io.Appender) {
   log.sync()
 }
 
-// Keeps other runs from changing this tray until the result is dropped. The system releases the
-// lock however the process ends. It's on a folder so that different users can take it.
-pub fn Journal.lock_tray(self, name: TrayName) -> io.Lock {
+// Keeps other runs from changing this tray until the result is dropped.
+pub fn Journal.lock_tray(self, name: TrayName) -> io.Lock { @lock("tray.{name}", :tray_busy) }
+
+// Two recorders on one device would each get some of its scans. A device has several names in /dev,
+// so the lock is named for its inode.
+pub fn Journal.lock_scanner(self, scanner: io.File) -> io.Lock {
+  identity = file_details.metadata_of(scanner)
+  @lock("scanner.{identity.device}.{identity.inode}", :scanner_busy)
+}
+
+// The system releases the lock however the process ends. It's on a folder so that different users
+// can take it.
+fn Journal.lock(self, name: Str, if_busy: Trouble) -> io.Lock {
   io.make_folders("{@folder}/locks/{name}", durable: false)
-  io.lock("{@folder}/locks/{name}/", 0s) catch io.Error { reason: :busy, .. } {
-    fail Trouble.tray_busy
-  }
+  io.lock("{@folder}/locks/{name}/", 0s) catch io.Error { reason: :busy, .. } { fail if_busy }
 }

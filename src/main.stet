@@ -1,6 +1,7 @@
 // intake: records trays of envelopes from a barcode scanner, and resumes them after a jam or crash.
 import cli
 import io
+import sockets
 import system
 import ./journal { Journal, Trouble }
 import ./ledger { TrayName }
@@ -11,8 +12,8 @@ import ./trays { Refusal }
 
 // Records trays of envelopes, and tells rescans from true duplicates.
 type Command =
-  | init(folder: cli.File)                  // set up a folder for the records
-  | scan(folder: cli.File, tray: TrayName)  // record a tray, or resume it
+  | init(folder: cli.File)                               // set up a folder for the records
+  | scan(folder: cli.File, tray: TrayName, ScanOptions)  // record a tray, or resume it
   // commit a tray's list, and flag its duplicates
   | close(folder: cli.File, tray: TrayName, hand_count: Size)
   | restart(folder: cli.File, tray: TrayName)  // empty an open tray's list, to feed all of it again
@@ -20,7 +21,12 @@ type Command =
   | duplicates(folder: cli.File)               // print the duplicates in all the trays
   | status(folder: cli.File)                   // list the trays and their counts
 
+data ScanOptions {
+  scanner: cli.File?,  // a serial port or named pipe to read, in place of standard input
+}
+
 Command is cli.Cli
+ScanOptions is cli.Cli { scanner as "--scanner PATH" }
 
 // The exit codes for a request that the rules turn down, and for a fault of the machine or its
 // files.
@@ -30,10 +36,23 @@ const broken: u8 = 2
 data NoSuchTray {}
 data Miscount { message: Text }
 
-fn scan(folder: Path, name: TrayName) -> u8 {
+fn scan(folder: Path, name: TrayName, options: ScanOptions) -> u8 {
   var intake = Journal.open(folder)
-  _lock = intake.lock_tray(name)
-  if scanning.record(edit intake, name, io.stdin()) { 0 } else { refused }
+  _tray_lock = intake.lock_tray(name)
+  device = options.scanner else return scan_until_signal(edit intake, name, io.stdin())
+  file = io.open(device.path())
+  _scanner_lock = intake.lock_scanner(file)
+  scan_until_signal(edit intake, name, file.into_reader())
+}
+
+// A device has no end, so Ctrl-C is the usual way to finish a tray.
+fn scan_until_signal(edit intake: Journal, name: TrayName, take scanner: io.Reader) -> u8 {
+  (is_complete, received) = sockets.until_signal([:int, :term, :hup], 5s, () => {
+    scanning.record(edit intake, name, edit scanner)
+  })
+
+  if received is some(signal) { Signals.exit_with_signal(signal) }
+  if is_complete { 0 } else { refused }
 }
 
 // Opens the journal for a command that doesn't start a new tray.
@@ -67,7 +86,7 @@ fn restart(folder: Path, name: TrayName) {
 fn run(command: Command) -> u8 {
   match command {
     :init(folder) => journal.create(folder.path())
-    :scan(folder, name) => return scan(folder.path(), name)
+    :scan(folder, name, options) => return scan(folder.path(), name, options)
     :close(folder, name, hand_count) => close(folder.path(), name, hand_count)
     :restart(folder, name) => restart(folder.path(), name)
     :list(folder, name) =>
@@ -87,6 +106,7 @@ fn main() -> u8 {
       Refusal(refusal) => io.report(refused, "intake: {refusal.message}")
       Miscount(miscount) => io.report(refused, "intake: {system.unquoted_line(miscount.message)}")
       NoSuchTray(_) => io.report(refused, "intake: nothing has been scanned in that tray")
+      Trouble(:scanner_busy) => io.report(refused, "intake: that scanner is in use")
       Trouble(:tray_busy) =>
         io.report(refused, "intake: that tray is in use, so stop its scan first")
       Trouble(:not_set_up) =>

@@ -248,3 +248,14 @@ test "a tray that's being scanned is kept from other commands until its recorder
     expect run_command("close d T1 2").exit_code == 0
   })
 }
+
+test "a signal ends the scan with its tally" with scenarios {
+  with_intake(() => {
+    scanner = start_command("scan d T1")
+    scanner.type_text("A\n")
+    expect becomes_true(1s, () => scanner.stdout().contains("counted 1 A"))
+    scanner.signal(:int)
+    expect scanner.wait_for_exit(1s) == 130
+    expect scanner.stdout().ends_with("tray T1 is open: 1 envelope, 1 readable and 0 unreadable\n")
+  })
+}

@@ -1,5 +1,6 @@
-// Records a tray from a scanner, for as long as the scanner is open.
+// Records a tray from a scanner, until the scanner's input ends or the task is canceled.
 import io
+import tasks
 import ./journal { Journal }
 import ./ledger { Draft, TrayName }
 import ./recorder { Mode }
@@ -8,7 +9,7 @@ import ./scans { Decoder, Message }
 import ./trays { Refusal }
 
 // Returns whether everything that was fed since the last jam was accounted for.
-pub fn record(edit journal: Journal, name: TrayName, take scanner: io.Reader) -> Bool {
+pub fn record(edit journal: Journal, name: TrayName, edit scanner: io.Reader) -> Bool {
   var mode = Mode.counting, decoder = Decoder.new()
   change_and_show(edit journal, name, (edit draft) => {
     if draft.tray().is_closed() { fail Refusal.already_closed }
@@ -16,7 +17,7 @@ pub fn record(edit journal: Journal, name: TrayName, take scanner: io.Reader) ->
   })
 
   // The scans that arrive during one sync share the next, so a slow disk doesn't fall behind.
-  while scanner.next() is some(chunk) {
+  while next_chunk(edit scanner) is some(chunk) {
     messages = decoder.decode(chunk)
     if messages.is_empty() { continue }
     change_and_show(edit journal, name, (edit draft) => {
@@ -38,8 +39,13 @@ pub fn record(edit journal: Journal, name: TrayName, take scanner: io.Reader) ->
     is_complete = false
   }
 
-  io.write_stdout(summary + report.tally(name, tray))
+  as_cleanup(() => io.write_stdout(summary + report.tally(name, tray)))
   is_complete
+}
+
+fn next_chunk(edit scanner: io.Reader) -> List<u8>? {
+  if tasks.is_canceled() { return none }
+  scanner.next() catch io.Error { reason: :canceled, .. } { none }
 }
 
 // Makes a change, and shows the text that `decide` returns once the change is on the disk.
@@ -50,9 +56,12 @@ fn change_and_show<E>(
 ) {
   claim before io.write_stdout(_) { Journal.change returned _ }
 
-  var text = ""
-  journal.change(name, (edit draft) => text = decide(edit draft))
-  io.write_stdout(text)
+  // A signal doesn't drop scans that have already been read.
+  tasks.uncanceled(forever, () => {
+    var text = ""
+    journal.change(name, (edit draft) => text = decide(edit draft))
+    io.write_stdout(text)
+  })
 }
 
 // Returns what to tell the operator.

@@ -1,0 +1,74 @@
+#!/usr/bin/env python3
+# Runs the built program on a real terminal device and a named pipe, with real signals and locks.
+import os
+import signal
+import subprocess
+import tty
+
+PROGRAM = os.environ["PROGRAM"]
+started = []
+
+
+def run(*words):
+    return subprocess.run([PROGRAM, *words], capture_output=True, text=True, timeout=30)
+
+
+def start(tray, device):
+    words = [PROGRAM, "scan", "records", tray, "--scanner", device]
+    recorder = subprocess.Popen(words, stdout=subprocess.PIPE, text=True)
+    started.append(recorder)
+    wait_for(recorder, "feed")
+    return recorder
+
+
+def wait_for(recorder, text):
+    for line in recorder.stdout:
+        if text in line:
+            return
+    raise SystemExit(f"the recorder ended without printing {text!r}")
+
+
+def serial_port_with_a_crash():
+    scanner, port = os.openpty()
+    tty.setraw(port)
+    device = os.ttyname(port)
+
+    recorder = start("T1", device)
+    os.write(scanner, b"A1\rA2\rNOREAD\rA4\r")
+    wait_for(recorder, "counted 4 A4")
+    assert "that scanner is in use" in run("scan", "records", "T9", "--scanner", device).stderr
+    assert "that tray is in use" in run("close", "records", "T1", "4").stderr
+    recorder.kill()
+    recorder.wait()
+
+    recorder = start("T1", device)
+    os.write(scanner, b"A2\rA3\rA4\rA5\r")
+    wait_for(recorder, "counted 5 A5")
+    recorder.send_signal(signal.SIGINT)
+    wait_for(recorder, "tray T1 is open: 5 envelopes, 5 readable")
+    assert recorder.wait() == -signal.SIGINT
+    assert run("close", "records", "T1", "5").returncode == 0
+
+
+def named_pipe():
+    os.mkfifo("belt")
+    recorder = start("T2", "belt")
+    with open("belt", "w") as belt:
+        belt.write("B1\nA3\n")
+    wait_for(recorder, "counted 2 A3 DUPLICATE: seen in tray T1")
+    assert recorder.wait() == 0
+
+
+def give_up(*_):
+    raise SystemExit("timed out")
+
+
+signal.signal(signal.SIGALRM, give_up)
+signal.alarm(60)
+try:
+    assert run("init", "records").returncode == 0
+    serial_port_with_a_crash()
+    named_pipe()
+finally:
+    for process in started:
+        process.kill()
