@@ -4,10 +4,13 @@ import ./ledger { Draft, Ledger, Place, TrayName }
 import ./scans { Barcode, Scan }
 import ./trays { Event, Tray }
 
+fn envelopes(tray: Tray) -> Text {
+  if tray.scans.size == 1 { "1 envelope" } else { "{tray.scans.size} envelopes" }
+}
+
 pub fn tally(name: TrayName, tray: Tray) -> Text {
   state = if tray.is_closed() { "closed" } else { "open" }
-  envelopes = tray.scans.size.with_noun("envelope", "envelopes")
-  "tray {name} is {state}: {envelopes}, {tray.readable()} readable and {tray.unreadable()} unreadable\n"
+  "tray {name} is {state}: {envelopes(tray)}, {tray.readable()} readable and {tray.unreadable()} unreadable\n"
 }
 
 pub fn status(ledger: Ledger) -> Text {
@@ -61,8 +64,7 @@ pub fn instructions(name: TrayName, tray: Tray) -> Text {
     return "tray {name} is empty: feed it from its first envelope\n"
   }
 
-  saved = tray.scans.size.with_noun("envelope", "envelopes")
-  "tray {name} has {saved} saved: {advice(tray, 0, "")}\n"
+  "tray {name} has {envelopes(tray)} saved: {advice(tray, 0, "")}\n"
 }
 
 // `signal` is what the operator has to do between backing up and feeding.

@@ -1,0 +1,30 @@
+#!/bin/sh
+# Runs the built program at a large center's size, and with several scanners at once.
+set -eu
+
+# One tray of a million envelopes is fed, fed again from its first envelope, and closed.
+"$PROGRAM" init large
+seq 1000000 | "$PROGRAM" scan large T1 > /dev/null
+seq 1000001 | "$PROGRAM" scan large T1 > /dev/null
+"$PROGRAM" close large T1 1000001 > receipt
+echo 'tray T1 is closed: 1000001 envelopes, 1000001 readable and 0 unreadable' | diff - receipt
+
+# Four scanners share a journal. Each jams half way, and sees one barcode that the others see too.
+feed() {
+  for envelope in $(seq 1 50) JAM $(seq 46 100); do
+    case $envelope in
+      JAM) echo JAM ;;
+      70) echo SHARED ;;
+      *) echo "$1-$envelope" ;;
+    esac
+    sleep 0.005
+  done
+}
+
+"$PROGRAM" init busy
+for tray in A B C D; do feed $tray | "$PROGRAM" scan busy $tray > $tray.out & done
+wait
+for tray in A B C D; do "$PROGRAM" close busy $tray 100 | grep -c DUPLICATE | grep -qx 1; done
+
+# Whichever scanner was first couldn't know yet, and the other three all flagged it.
+test "$(cat A.out B.out C.out D.out | grep -c 'SHARED DUPLICATE')" = 3
