@@ -12,10 +12,29 @@
 
 ## Rules that must always hold
 1. An envelope that's fed again is counted once.
-2. A barcode that was seen in another tray is always flagged, and so is one that's on two envelopes
-   of the same tray. A rescan alone is never flagged.
+2. A barcode that was seen in another tray is always flagged, and so is one that's twice on the
+   same tray's list. A rescan alone is never flagged.
 3. An ambiguous overlap is never resolved by guessing. The operator is asked for a longer one, and
    nothing is counted meanwhile.
 4. A tray closes only when its readable and unreadable envelopes add up to the hand count.
 5. A closed tray's list never changes.
-6. What the operator has been shown as recorded survives a crash or a power cut.
+6. What `scan` has shown as counted, or `close` as closed, survives a crash or a power cut.
+
+## Other rules
+- A line ends with CR, LF or both. Blank lines and the spaces around a barcode are ignored.
+- A barcode is printable ASCII, and its case matters. Any other line is an unreadable envelope.
+  `JAM` and `NOREAD` are never barcodes, in any case.
+- A last line with no ending may be half of a barcode, so it's reported and not recorded.
+- A tray's name has only letters, digits, `-` and `_`. Its first scan creates it, and any number of
+  trays may be open.
+- A tray with nothing saved has no overlap to find, so it's fed from its first envelope.
+- A rescan supplies a barcode that the first pass missed. An unreadable rescan erases nothing.
+- Duplicates are counted as envelopes, and don't keep a tray from closing.
+- A tray can be closed after a refeed that wasn't lined up, if its saved list meets the hand count.
+  The receipt names each barcode that was seen in the tray but isn't on its list.
+- Closing a tray again with the same count prints its receipt again, with any newer duplicates.
+- A tray can't be closed or restarted while it's being scanned.
+- Ctrl-C, SIGTERM or SIGHUP saves the scans that have been read, prints the tally, and ends `scan`
+  by that signal.
+- A last journal line that a crash left unfinished is dropped, with a message, at the next change.
+  Any other damage stops every command that reads the journal, with the line's number.
