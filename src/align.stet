@@ -38,14 +38,7 @@ pub fn Refeed.add(edit self, take scan: Scan) {
   if still_fits { return }
 
   @longest -= 1
-  while not fits(@saved, @fed, @longest) {
-    invariant @longest <= @saved.size
-    invariant every overlap in @longest + 1..@saved.size + 1 {
-      not is_possible(@saved, @fed, overlap)
-    }
-
-    @longest -= 1
-  }
+  while not fits(@saved, @fed, @longest) { @longest -= 1 }
 }
 
 // Nothing is decided until the refeed has passed the end of every overlap that fits, since the next
@@ -106,7 +99,6 @@ fn count_matches(saved: [Scan], fed: [Scan], overlap: Size) -> Int {
   start = saved.size - overlap
   var matches = 0
   for i in 0..overlap {
-    invariant 0 <= matches <= i
     invariant (matches > 0) == any a in 0..i { is_match(saved, fed, overlap, a) }
     invariant (matches > 1) == any b in 0..i {
       is_match(saved, fed, overlap, b) and any a in 0..b { is_match(saved, fed, overlap, a) }

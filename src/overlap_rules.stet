@@ -65,8 +65,9 @@ pub proof fn true_if_one_was_reread(
   require saved[start + reread] is :code(_), fed[reread] is :code(_)
   claim overlap == saved.size - start
 
-  prove is_match(saved, fed, saved.size - start, reread)
+  // The true overlap is possible and has a match, and only a certain one can be both.
   prove is_possible(saved, fed, saved.size - start)
+  prove is_match(saved, fed, saved.size - start, reread)
 }
 
 // Wherever the refeed began, even past the saved list, a certain overlap is the true one unless the
