@@ -50,9 +50,10 @@ up first, with `stty`'s `raw -echo` and the scanner's speed. Each line is a barc
 will do) or start `scan` again, and only then feed the handful.
 
 A refeed is accepted when one overlap has at least two barcodes that match in place and none that
-conflict, and no other overlap without a conflict has even one match. Otherwise `scan` prints
-`UNSURE`, names an envelope to back up to, and counts nothing until the next `JAM`. NOTES.md has the
-one case that can fool this rule, which the hand count then catches.
+conflict, and no other overlap without a conflict has even one match. That's judged once the refeed
+has passed the end of every such overlap. Otherwise `scan` prints `UNSURE`, names an envelope to
+back up to, and counts nothing until the next `JAM`. NOTES.md has the one case that can fool this
+rule, which the hand count then catches.
 
 The records are one text file, FOLDER/journal, with a checksum on each line. Scans are synced to it
 before they're shown. Several scanners can share it, and each holds a lock on its tray and its
@@ -62,7 +63,7 @@ envelopes.
 ## What's proved
 
 - The recorder accepts a refeed only under the rule above, and holds its scans uncounted until then.
-  An overlap that meets the rule is never judged unsure.
+  A refeed that meets the rule when it's judged is always accepted.
 - Suppose that the envelopes keep their order, each pass scans every one that it goes over, and a
   barcode is read correctly or not at all. Then an accepted overlap is the true one if any refed
   envelope was read both times. If none was, it's still the true one, unless the tray has two pairs

@@ -31,6 +31,13 @@ pub fn Mode.step(edit self, scan: Scan) -> Event {
     }
   }
 
+  // A recorder that was always unsure wouldn't do.
+  claim if old self is :aligning(was) {
+    every overlap in 0..was.saved.size + 1 {
+      if is_certain(was.saved, was.fed + [scan], overlap) { result is :aligned(_, _) }
+    }
+  }
+
   match edit self {
     :counting => return :counted(scan)
     :unsure(_, _) => {}
