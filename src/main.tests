@@ -208,6 +208,7 @@ test "what was shown as counted survives, and a refeed then finishes the tray" w
 }
 
 test "two commands at once act as if one ran after the other" with scenarios {
+  set_time_limit(120s)
   commands = ["close d T1 3", "restart d T1", "close d T2 2", "duplicates d"]
   (first, second) = (commands[each(0..commands.size)], commands[each(0..commands.size)])
   with_intake(() => {
