@@ -20,7 +20,14 @@ pub fn Ledger.tray(self, name: TrayName) -> read Tray {
 }
 
 // A tray that hasn't been used yet starts out open and empty.
+pub spec fn Ledger.tray_or_new(self, name: TrayName) -> Tray { @trays.get(name) else Tray.new() }
+
 pub fn Ledger.apply(edit self, name: TrayName, event: Event) {
+  spec before = (old self).tray_or_new(name)
+  claim succeeds == before.accepts(event)
+  claim @trays.get(name) is some(now)
+    and if succeeds { now.follows(before, event) } else { identical(now, before) }
+
   claim every other: TrayName {
     if other != name { identical(@trays.get(other), (old @trays).get(other)) }
   }

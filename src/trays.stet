@@ -1,5 +1,6 @@
 // One tray's list of envelopes, and the events that change it.
 import ./align
+import ./overlap_rules { is_possible }
 import ./scans { Barcode, Scan }
 
 // An event is a decision that has been made, so a saved one means the same if the rules for lining
@@ -31,7 +32,7 @@ pub type Tray {
     (@copies.get(barcode) else 0) == @scans.count(scan => scan == :code(barcode))
   }
 
-spec fn shows(event: Event, barcode: Barcode) -> Bool {
+pub spec fn shows(event: Event, barcode: Barcode) -> Bool {
   match event {
     :counted(scan) | :held(scan) => scan == :code(barcode)
     :aligned(_, fed) => fed.has(:code(barcode))
@@ -52,6 +53,32 @@ spec fn is_spliced(was: [Scan], fed: [Scan], overlap: Int, now: [Scan]) -> Bool 
   }
 }
 
+// An open tray takes any event but a refeed that contradicts it, or a close with the wrong count.
+pub spec fn Tray.accepts(self, event: Event) -> Bool {
+  @hand_count is none and match event {
+    :counted(_) | :held(_) | :restarted => true
+    :aligned(overlap, fed) => overlap <= fed.size and is_possible(@scans, fed, overlap)
+    :closed(total) => total == @scans.size
+  }
+}
+
+// This is what the event makes of `was`.
+pub spec fn Tray.follows(self, was: Tray, event: Event) -> Bool {
+  has_right_list = match event {
+    :counted(scan) => @scans == was.scans + [scan]
+    :aligned(overlap, fed) => is_spliced(was.scans, fed, overlap, @scans)
+    :restarted => @scans.is_empty()
+    :held(_) | :closed(_) => @scans == was.scans
+  }
+
+  closes_if_asked = if event is :closed(total) { @hand_count == total } else { @hand_count is none }
+
+  // No barcode that was seen is overlooked or forgotten, and none is made up.
+  has_right_list and closes_if_asked and every barcode: Barcode {
+    @copies.has(barcode) == (was.copies.has(barcode) or shows(event, barcode))
+  }
+}
+
 pub fn Tray.new() -> Tray { Tray {} }
 pub fn Tray.is_closed(self) -> Bool { @hand_count is not none }
 pub fn Tray.readable(self) -> Int { @scans.count(scan => scan is :code(_)) }
@@ -60,31 +87,8 @@ pub fn Tray.unreadable(self) -> Int { @scans.count(scan => scan is :unreadable) 
 // This is the only way to change a tray.
 pub fn Tray.apply(edit self, event: Event) {
   claim if (old @hand_count) is not none { fails }
-  claim if fails { identical(self, old self) }
-  claim if succeeds {
-    match event {
-      :counted(scan) => @scans == old @scans + [scan]
-      :aligned(overlap, fed) => is_spliced(old @scans, fed, overlap, @scans)
-      :restarted => @scans.is_empty()
-      :held(_) | :closed(_) => @scans == old @scans
-    }
-  }
-
-  // A tray closes exactly when it's asked to, with the right count.
-  claim if event is :closed(total) and (old @hand_count) is none {
-    succeeds == (total == @scans.size)
-  }
-
-  claim if succeeds {
-    if event is :closed(total) { @hand_count == total } else { @hand_count is none }
-  }
-
-  // No barcode that was seen is overlooked or forgotten, and none is made up.
-  claim if succeeds {
-    every barcode: Barcode {
-      @copies.has(barcode) == ((old @copies).has(barcode) or shows(event, barcode))
-    }
-  }
+  claim succeeds == (old self).accepts(event)
+  claim if succeeds { @follows(old self, event) } else { identical(self, old self) }
 
   if @is_closed() { fail Refusal.already_closed }
   match event {
