@@ -50,6 +50,23 @@ pub fn Journal.change<E>(edit self, name: TrayName, decide: fn(edit Draft) fails
     after io.Appender.add returned _ { io.Appender.sync returned _ }
   }
 
+  // The line that's added has all of the draft's events, and its ledger is the one that's kept.
+  claim before Position.write(_, record) {
+    last Draft.finish(finished) returned _
+      and record.tray == finished.name
+      and record.events == finished.events
+  }
+
+  claim before io.Appender.add(_, added) {
+    last Position.write returned line and added == line.bytes
+  }
+
+  claim if succeeds {
+    last Draft.finish(finished) returned _
+      and identical(@ledger, finished.ledger)
+      and io.Appender.add.calls.size == if finished.events.is_empty() { 0 } else { 1 }
+  }
+
   var log = io.open_appender(journal_path(@folder), @bookmark.take())
   if log.change is not :same { @catch_up(edit log) }
 

@@ -2,6 +2,7 @@ import clock { FakeRandom }
 import system { FakeDisk, FakeLog }
 import ./helpers { scans_of }
 import ./scans { Scan }
+import ./trays { Event }
 
 with Fs, Disk, FileInfo, FileControl = FakeDisk.new(),
   Random = FakeRandom.new(),
@@ -50,4 +51,22 @@ test "a run stops if an older journal is put back under it" {
   journal.count("T1", "A")
   io.save("d/journal", records.header)
   expect journal.count("T1", "B") fails Trouble.rewritten
+}
+
+type Changes = List<(Bool, List<Event>)> where it.size <= 8
+
+test "reopening gives the ledger that the drafts left, whatever they refused" (changes: Changes) {
+  create("d")
+  var journal = Journal.open("d")
+  journal.count("T1", "A ? \"\\")
+  journal.count("T2", "?")
+  for (is_first, events) in changes {
+    journal.change(if is_first { "T1" } else { "T2" }, (edit draft) => {
+      for event in events {
+        draft.record(event) catch _ {}
+      }
+    })
+
+    expect Journal.open("d").ledger == journal.ledger
+  }
 }

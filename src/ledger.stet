@@ -152,23 +152,56 @@ pub fn Ledger.places(self, barcodes: Set<Barcode>) -> Map<Barcode, List<Place>> 
   found
 }
 
+// This ledger is `start` with these events applied to one tray, and no other change.
+pub spec fn Ledger.is_replay_of(self, start: Ledger, name: TrayName, events: [Event]) -> Bool {
+  identical(some(@tray_or_new(name)), start.tray_or_new(name).replayed(events))
+    and every other: TrayName {
+      if other != name { identical(@trays.get(other), start.trays.get(other)) }
+    }
+}
+
+// Applies the events that a Draft kept.
+pub fn Ledger.replay(edit self, name: TrayName, events: [Event]) {
+  claim succeeds == ((old self).tray_or_new(name).replayed(events) is not none)
+  claim if succeeds { @is_replay_of(old self, name, events) }
+
+  for at, event in events {
+    invariant @is_replay_of(old self, name, events[..at])
+
+    @apply(name, event)
+  }
+}
+
 // A ledger while one tray is being changed. It keeps the events, so none can be left unsaved.
 pub type Draft {
   pub readonly ledger: Ledger,
   pub readonly name: TrayName,
-  events: List<Event> = [],
+  pub readonly events: List<Event> = [],
+  pub readonly start: ProofOnly<Ledger>,  // The ledger that it was made from.
 }
+  claim @ledger.trays.has(@name)
+  claim @ledger.is_replay_of(@start, @name, @events)
 
 pub fn Draft.new(take ledger: Ledger, name: TrayName) -> Draft {
+  claim identical(result.start, old ledger) and result.name == name and result.events.is_empty()
+
+  spec start = ledger
   _ = ledger.trays.get_or_insert(name, Tray.new())
-  Draft { ledger, name }
+  Draft { ledger, name, start: proof_only(start) }
 }
 
 pub fn Draft.tray(self) -> read Tray { @ledger.tray(@name) }
 
 pub fn Draft.record(edit self, take event: Event) {
+  claim identical(@start, old @start) and @name == old @name
+  claim @events == if succeeds { old @events + [old event] } else { old @events }
+
   @ledger.apply(@name, event)
   @events.push(event)
 }
 
-pub fn Draft.finish(take self) -> (Ledger, List<Event>) { (@ledger, @events) }
+pub fn Draft.finish(take self) -> (Ledger, List<Event>) {
+  claim result.0.is_replay_of((old self).start, (old self).name, result.1)
+
+  (@ledger, @events)
+}

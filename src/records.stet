@@ -47,10 +47,7 @@ pub fn Position.replay(edit self, rest: [u8], edit ledger: Ledger) {
     size = unread.find_or_end('\n')
     damaged = Damaged { line: @lines + 1 }
     record = @parse(unread[..size]) else fail damaged
-    for event in record.events {
-      ledger.apply(record.tray, event) catch _ { fail damaged }
-    }
-
+    ledger.replay(record.tray, record.events) catch _ { fail damaged }
     @pass(unread[..size + 1])
     unread = unread[size + 1..]
   }

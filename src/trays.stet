@@ -79,7 +79,12 @@ pub spec fn Tray.follows(self, was: Tray, event: Event) -> Bool {
   }
 }
 
-pub fn Tray.new() -> Tray { Tray {} }
+pub fn Tray.new() -> Tray {
+  claim result.scans.is_empty() and result.copies.is_empty() and result.hand_count is none
+
+  Tray {}
+}
+
 pub fn Tray.is_closed(self) -> Bool { @hand_count is not none }
 pub fn Tray.readable(self) -> Int { @scans.count(scan => scan is :code(_)) }
 pub fn Tray.unreadable(self) -> Int { @scans.count(scan => scan is :unreadable) }
@@ -98,6 +103,20 @@ pub fn Tray.apply(edit self, event: Event) {
     :restarted => @restart()
     :closed(hand_count) => @close(hand_count)
   }
+}
+
+// Returns none if the event is refused. It's for claims, which can't call `apply`.
+fn Tray.applied(self, event: Event) -> Tray? {
+  var next = copy self
+  next.apply(event) catch _ { return none }
+  next
+}
+
+// What these events make of the tray, in order. It's none if any is refused.
+pub spec fn Tray.replayed(self, events: [Event]) -> Tray? {
+  last = events.last() else return self
+  before = try @replayed(events[..events.size - 1])
+  before.applied(last)
 }
 
 fn Tray.count(edit self, scan: Scan) {
