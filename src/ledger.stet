@@ -53,11 +53,11 @@ pub fn Ledger.other_trays(self, name: TrayName, barcode: Barcode) -> List<TrayNa
   others
 }
 
-spec fn Ledger.was_seen(self, name: TrayName, barcode: Barcode) -> Bool {
+pub spec fn Ledger.was_seen(self, name: TrayName, barcode: Barcode) -> Bool {
   @trays.get(name) is some(tray) and tray.copies.has(barcode)
 }
 
-spec fn Ledger.is_listed_twice(self, name: TrayName, barcode: Barcode) -> Bool {
+pub spec fn Ledger.is_listed_twice(self, name: TrayName, barcode: Barcode) -> Bool {
   @trays.get(name) is some(tray) and tray.scans.count(scan => scan == :code(barcode)) > 1
 }
 
@@ -107,12 +107,8 @@ pub fn Ledger.duplicates(self) -> Set<Barcode> {
   flagged
 }
 
-spec fn Ledger.has_twin(self, barcode: Barcode) -> Bool {
-  any name: TrayName {
-    @was_seen(name, barcode)
-      and (@is_listed_twice(name, barcode)
-        or any other: TrayName { other != name and @was_seen(other, barcode) })
-  }
+pub spec fn Ledger.has_twin(self, barcode: Barcode) -> Bool {
+  any name: TrayName { @is_duplicate_in(name, barcode) }
 }
 
 fn add_sightings(copies: Map<Barcode, Int>, edit seen: Set<Barcode>, edit flagged: Set<Barcode>) {
@@ -132,24 +128,142 @@ fn add_sightings(copies: Map<Barcode, Int>, edit seen: Set<Barcode>, edit flagge
   }
 }
 
+// This tray saw the barcode, and either lists it twice or shares it with another tray.
+pub spec fn Ledger.is_duplicate_in(self, name: TrayName, barcode: Barcode) -> Bool {
+  @was_seen(name, barcode)
+    and (@is_listed_twice(name, barcode)
+      or any other: TrayName { other != name and @was_seen(other, barcode) })
+}
+
+// Returns the duplicates that go on this tray's receipt.
+pub fn Ledger.duplicates_in(self, name: TrayName) -> Set<Barcode> {
+  claim every barcode: Barcode { result.has(barcode) == @is_duplicate_in(name, barcode) }
+
+  tray = @tray(name)
+  var duplicates = @duplicates()
+  duplicates.retain(barcode => tray.copies.has(barcode))
+  duplicates
+}
+
+// Staff who go to this place find the barcode there, or find that it's not on the tray's list.
+spec fn is_at(tray: Tray, number: Int?, barcode: Barcode) -> Bool {
+  match number {
+    some(n) => 1 <= n <= tray.scans.size and tray.scans[n - 1] == :code(barcode)
+    none => tray.copies.has(barcode) and not tray.scans.has(:code(barcode))
+  }
+}
+
+pub type Places = Map<Barcode, List<Place>>
+
+spec fn names(found: Places, barcode: Barcode, place: Place) -> Bool {
+  found.get(barcode) is some(places) and places.has(place)
+}
+
 // Returns everywhere that each of these barcodes was seen.
-pub fn Ledger.places(self, barcodes: Set<Barcode>) -> Map<Barcode, List<Place>> {
-  var found = Map<Barcode, List<Place>>()
+pub fn Ledger.places(self, barcodes: Set<Barcode>) -> Places {
+  claim every barcode: Barcode {
+    result.has(barcode)
+      == (barcodes.has(barcode) and any name: TrayName { @was_seen(name, barcode) })
+  }
+
+  claim every barcode: Barcode, place: Place {
+    names(result, barcode, place)
+      == (barcodes.has(barcode)
+        and @trays.get(place.tray) is some(tray)
+        and is_at(tray, place.number, barcode))
+  }
+
+  var found: Places = Map()
   for name, tray in @trays {
-    for at, scan in tray.scans {
-      if scan is :code(barcode) and barcodes.has(barcode) {
-        found.get_or_insert(barcode, []).push(Place { tray: name, number: at + 1 })
-      }
+    invariant every barcode: Barcode {
+      found.has(barcode)
+        == (barcodes.has(barcode)
+          and any done: TrayName { not _rest.has(done) and @was_seen(done, barcode) })
     }
 
-    for barcode, count in tray.copies {
-      if count == 0 and barcodes.has(barcode) {
-        found.get_or_insert(barcode, []).push(Place { tray: name, number: none })
-      }
+    invariant every barcode: Barcode, place: Place {
+      names(found, barcode, place)
+        == (barcodes.has(barcode)
+          and not _rest.has(place.tray)
+          and @trays.get(place.tray) is some(done)
+          and is_at(done, place.number, barcode))
     }
+
+    add_listed(name, tray, barcodes, edit found)
+    add_unlisted(name, tray, barcodes, edit found)
   }
 
   found
+}
+
+fn add_listed(name: TrayName, tray: Tray, barcodes: Set<Barcode>, edit found: Places) {
+  claim every barcode: Barcode {
+    found.has(barcode)
+      == ((old found).has(barcode) or (barcodes.has(barcode) and tray.scans.has(:code(barcode))))
+  }
+
+  claim every barcode: Barcode, place: Place {
+    names(found, barcode, place)
+      == (names(old found, barcode, place)
+        or (barcodes.has(barcode)
+          and place.tray == name
+          and place.number is not none
+          and is_at(tray, place.number, barcode)))
+  }
+
+  for at, scan in tray.scans {
+    invariant every barcode: Barcode {
+      found.has(barcode)
+        == ((old found).has(barcode)
+          or (barcodes.has(barcode) and tray.scans[..at].has(:code(barcode))))
+    }
+
+    invariant every barcode: Barcode, place: Place {
+      names(found, barcode, place)
+        == (names(old found, barcode, place)
+          or (barcodes.has(barcode)
+            and place.tray == name
+            and place.number is some(n)
+            and n <= at
+            and is_at(tray, place.number, barcode)))
+    }
+
+    if scan is :code(barcode) and barcodes.has(barcode) {
+      found.get_or_insert(barcode, []).push(Place { tray: name, number: at + 1 })
+    }
+  }
+}
+
+fn add_unlisted(name: TrayName, tray: Tray, barcodes: Set<Barcode>, edit found: Places) {
+  claim every barcode: Barcode {
+    found.has(barcode)
+      == ((old found).has(barcode) or (barcodes.has(barcode) and tray.copies.get(barcode) == 0))
+  }
+
+  claim every barcode: Barcode, place: Place {
+    names(found, barcode, place)
+      == (names(old found, barcode, place)
+        or (barcodes.has(barcode)
+          and place.tray == name
+          and place.number is none
+          and tray.copies.get(barcode) == 0))
+  }
+
+  for barcode, count in tray.copies {
+    invariant every code: Barcode, place: Place {
+      names(found, code, place)
+        == (names(old found, code, place)
+          or (barcodes.has(code)
+            and not _rest.has(code)
+            and place.tray == name
+            and place.number is none
+            and tray.copies.get(code) == 0))
+    }
+
+    if count == 0 and barcodes.has(barcode) {
+      found.get_or_insert(barcode, []).push(Place { tray: name, number: none })
+    }
+  }
 }
 
 // This ledger is `start` with these events applied to one tray, and no other change.

@@ -9,6 +9,7 @@ test "a barcode is flagged in two trays or twice in one, and unreadable envelope
   ledger.count("T1", "A B ? B ?")
   ledger.count("T2", "C ? A")
   expect ledger.duplicates() == Set.of(["A", "B"])
+  expect ledger.duplicates_in("T2") == Set.of(["A"])
   expect ledger.other_trays("T2", "A") == ["T1"] and ledger.other_trays("T1", "B").is_empty()
   expect ledger.places(Set.of(["A"]))
     == Map.of_pairs([("A", [Place { tray: "T1", number: 1 }, Place { tray: "T2", number: 3 }])])

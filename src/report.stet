@@ -33,13 +33,12 @@ pub fn miscount(name: TrayName, tray: Tray, hand_count: Size) -> Text {
 // What staff get when a tray closes.
 pub fn receipt(ledger: Ledger, name: TrayName) -> Text {
   tray = ledger.tray(name)
-  var text = tally(name, tray), duplicates = ledger.duplicates()
+  var text = tally(name, tray)
   for barcode, count in tray.copies {
     if count == 0 { text += "seen but not on the list: {barcode}\n" }
   }
 
-  duplicates.retain(barcode => tray.copies.has(barcode))
-  text + duplicate_lines(ledger, duplicates)
+  text + duplicate_lines(ledger, ledger.duplicates_in(name))
 }
 
 pub fn all_duplicates(ledger: Ledger) -> Text { duplicate_lines(ledger, ledger.duplicates()) }
