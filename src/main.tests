@@ -85,6 +85,29 @@ test "a duplicate is flagged as it goes by, even while it's held" with scenarios
   })
 }
 
+test "a lined-up refeed flags a barcode that a rescan supplies, and one that it adds"
+    with scenarios {
+  with_intake(() => {
+    _ = feed("T1", "X Y")
+    _ = feed("T2", "A ? ? ? ? ? B ? C")
+    expect feed("T2", "B X C Y D C").stdout.ends_with("""
+      held X DUPLICATE: seen in tray T1
+      held C
+      held Y DUPLICATE: seen in tray T1
+      held D
+      lined up: the refeed began at envelope 7
+      rescan 7 B
+      rescan 8 X DUPLICATE: seen in tray T1
+      rescan 9 C DUPLICATE: 2 times in this tray
+      counted 10 Y DUPLICATE: seen in tray T1
+      counted 11 D
+      counted 12 C DUPLICATE: 2 times in this tray
+      tray T2 is open: 12 envelopes, 7 readable and 5 unreadable
+
+      """)
+  })
+}
+
 test "a missing or damaged journal, or a bad name, stops the command" with scenarios {
   with_intake(() => {
     expect run_command("scan typo T1") == CommandResult {

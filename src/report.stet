@@ -2,7 +2,32 @@
 import ./align { Doubt }
 import ./ledger { Draft, Ledger, Place, TrayName }
 import ./scans { Barcode, Scan }
-import ./trays { Event, Tray }
+import ./trays { Event, Tray, shows }
+
+// The text has the line that sends staff after this barcode.
+pub spec fn lists_duplicate(text: [u8], barcode: Barcode) -> Bool {
+  opaque
+  text.contains("DUPLICATE {barcode}: ".bytes)
+}
+
+// The text warns the operator about this barcode.
+pub spec fn warns_of(text: [u8], barcode: Barcode) -> Bool {
+  opaque
+  text.contains("{barcode} DUPLICATE: ".bytes)
+}
+
+// Joining two texts loses no flag of either.
+pub proof fn joining_keeps_flags(first: [u8], second: [u8]) {
+  claim every barcode: Barcode {
+    if lists_duplicate(first, barcode) or lists_duplicate(second, barcode) {
+      lists_duplicate(first + second, barcode)
+    }
+  }
+
+  claim every barcode: Barcode {
+    if warns_of(first, barcode) or warns_of(second, barcode) { warns_of(first + second, barcode) }
+  }
+}
 
 fn envelopes(tray: Tray) -> Text {
   if tray.scans.size == 1 { "1 envelope" } else { "{tray.scans.size} envelopes" }
@@ -32,6 +57,10 @@ pub fn miscount(name: TrayName, tray: Tray, hand_count: Size) -> Text {
 
 // What staff get when a tray closes.
 pub fn receipt(ledger: Ledger, name: TrayName) -> Text {
+  claim every barcode: Barcode {
+    if ledger.is_duplicate_in(name, barcode) { lists_duplicate(result, barcode) }
+  }
+
   tray = ledger.tray(name)
   var text = tally(name, tray)
   for barcode, count in tray.copies {
@@ -41,15 +70,38 @@ pub fn receipt(ledger: Ledger, name: TrayName) -> Text {
   text + duplicate_lines(ledger, ledger.duplicates_in(name))
 }
 
-pub fn all_duplicates(ledger: Ledger) -> Text { duplicate_lines(ledger, ledger.duplicates()) }
+pub fn all_duplicates(ledger: Ledger) -> Text {
+  claim every barcode: Barcode {
+    if ledger.has_twin(barcode) { lists_duplicate(result, barcode) }
+  }
+
+  duplicate_lines(ledger, ledger.duplicates())
+}
 
 fn duplicate_lines(ledger: Ledger, barcodes: Set<Barcode>) -> Text {
+  claim every barcode in barcodes {
+    if ledger.has_twin(barcode) { lists_duplicate(result, barcode) }
+  }
+
+  found = ledger.places(barcodes)
   var text = ""
-  for barcode, places in ledger.places(barcodes) {
-    text += "DUPLICATE {barcode}: {places.map(describe_place).join(", ")}\n"
+  for barcode, places in found {
+    invariant every done in barcodes {
+      if ledger.has_twin(done) and not _rest.has(done) { lists_duplicate(text, done) }
+    }
+
+    line = duplicate_line(barcode, places)
+    proof joining_keeps_flags(text, line)
+    text += line
   }
 
   text
+}
+
+fn duplicate_line(barcode: Barcode, places: [Place]) -> Text {
+  claim lists_duplicate(result, barcode)
+
+  "DUPLICATE {barcode}: {places.map(describe_place).join(", ")}\n"
 }
 
 fn describe_place(place: Place) -> Text {
@@ -91,6 +143,15 @@ pub fn unfinished(tray: Tray, fed: Size) -> Text {
 
 // Describes an event that the draft has just recorded.
 pub fn progress(draft: Draft, event: Event) -> Text {
+  claim every was: Tray, barcode: Barcode {
+    if was.accepts(event)
+        and draft.tray().follows(was, event)
+        and shows(event, barcode)
+        and draft.ledger.is_duplicate_in(draft.name, barcode) {
+      warns_of(result, barcode)
+    }
+  }
+
   list = draft.tray().scans
   match event {
     :counted(scan) => "counted {list.size} {flagged(draft, scan)}\n"
@@ -99,6 +160,12 @@ pub fn progress(draft: Draft, event: Event) -> Text {
       start = list.size - fed.size
       var text = "lined up: the refeed began at envelope {start + 1}\n"
       for at in start..list.size {
+        invariant every done in start..at {
+          if list[done] is :code(barcode) and draft.ledger.is_duplicate_in(draft.name, barcode) {
+            warns_of(text, barcode)
+          }
+        }
+
         kind = if at < start + overlap { "rescan" } else { "counted" }
         text += "{kind} {at + 1} {flagged(draft, list[at])}\n"
       }
@@ -110,6 +177,14 @@ pub fn progress(draft: Draft, event: Event) -> Text {
 }
 
 fn flagged(draft: Draft, scan: Scan) -> Text {
+  claim if scan is :code(barcode) {
+    if draft.ledger.is_duplicate_in(draft.name, barcode) {
+      warns_of(result, barcode)
+    } else if draft.ledger.was_seen(draft.name, barcode) {
+      result == barcode
+    }
+  }
+
   :code(barcode) = scan else return scan.label()
   var warnings = draft.ledger.other_trays(draft.name, barcode).map(other => "seen in tray {other}")
   if draft.tray().copies.get(barcode) is some(count) and count > 1 {
