@@ -33,7 +33,8 @@
 - A tray can be closed after a refeed that wasn't lined up, if its saved list meets the hand count.
   The receipt names each barcode that was seen in the tray but isn't on its list.
 - Closing a tray again with the same count prints its receipt again, with any newer duplicates.
-- A tray can't be closed or restarted while it's being scanned.
+- A tray can't be closed or restarted while it's being scanned. If its lock is removed and another
+  run does change it, `scan` stops at its next line with exit code 2, and records nothing more.
 - Ctrl-C, SIGTERM or SIGHUP saves the scans that have been read, prints the tally, and ends `scan`
   by that signal.
 - A last journal line that a crash left unfinished is dropped, with a message, at the next change.

@@ -13,6 +13,9 @@ pub program_only unique type Journal {
   pub readonly ledger: Ledger,
   position: Position,
   bookmark: io.Bookmark? = none,
+  // The tray of this run's last change. Its lock keeps other runs off it, but a lock's folder can
+  // be removed, and a recorder that carried on from an old list would count envelopes twice.
+  pub readonly own_tray: TrayName? = none,
 }
 
 fn journal_path(folder: Path) -> Path { "{folder}/journal" }
@@ -74,6 +77,7 @@ pub fn Journal.change<E>(edit self, name: TrayName, decide: fn(edit Draft) fails
   decide(edit draft)
   (ledger, events) = draft.finish()
   @ledger = ledger
+  @own_tray = name
 
   if not events.is_empty() {
     log.add(@position.write(Record { at: Clock.now(), tray: name, events }))
@@ -91,7 +95,7 @@ fn Journal.catch_up(edit self, edit log: io.Appender) {
   }
 
   rest = log.file.read_exact(@position.end, log.size - @position.end) else fail Trouble.rewritten
-  @position.replay(rest, edit @ledger)
+  @position.replay(rest, edit @ledger, @own_tray)
   if log.size > @position.end {
     Log.line("intake: dropped {log.size - @position.end} bytes of a write that a crash cut short")
     log.cut_to(@position.end)

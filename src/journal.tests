@@ -1,6 +1,7 @@
 import clock { FakeRandom }
 import system { FakeDisk, FakeLog }
 import ./helpers { scans_of }
+import ./records { TrayTaken }
 import ./scans { Scan }
 import ./trays { Event }
 
@@ -69,4 +70,14 @@ test "reopening gives the ledger that the drafts left, whatever they refused" (c
 
     expect Journal.open("d").ledger == journal.ledger
   }
+}
+
+test "a run stops if another changes its tray between two of its own changes" {
+  create("d")
+  var first = Journal.open("d"), second = Journal.open("d")
+  first.count("T1", "A")
+  event: Event = each(:counted(:code("B")), :restarted, :closed(1))
+  second.change("T1", (edit draft) => draft.record(event))
+  expect first.count("T1", "B") fails TrayTaken {}
+  expect Journal.open("d").ledger == second.ledger
 }

@@ -5,7 +5,7 @@ import sockets
 import system
 import ./journal { Journal, Trouble }
 import ./ledger { TrayName }
-import ./records { Damaged }
+import ./records { Damaged, TrayTaken }
 import ./report
 import ./scanning
 import ./trays { Refusal }
@@ -112,6 +112,8 @@ fn main() -> u8 {
       Trouble(:not_set_up) =>
         io.report(broken, "intake: that folder has no journal (see `intake init`)")
       Trouble(:rewritten) => io.report(broken, "intake: the journal was changed by something else")
+      TrayTaken(_) =>
+        io.report(broken, "intake: another run changed this tray, so start `scan` again")
       Damaged(damage) => io.report(broken, "intake: the journal is damaged at line {damage.line}")
       io.Error(error) => io.report(broken, "intake: {error}")
     }

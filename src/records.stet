@@ -13,6 +13,9 @@ Record is Json { is_saved = true }
 
 pub data Damaged { line: Int }
 
+// Another run has changed the tray that this one is recording.
+pub data TrayTaken {}
+
 // How much of the journal has been read or written, and the checksum of those bytes.
 pub type Position { pub readonly end: Size = 0, pub readonly checksum: u32 = 0, lines: Int = 0 }
 
@@ -36,7 +39,11 @@ pub fn Position.write(edit self, record: Record) -> Text {
 
 // Applies `rest`, which is all of the file from here on. It stops before a last line that a crash
 // left unfinished. Anything else that's wrong is damage, which is never skipped.
-pub fn Position.replay(edit self, rest: [u8], edit ledger: Ledger) {
+pub fn Position.replay(edit self, rest: [u8], edit ledger: Ledger, own_tray: TrayName? = none) {
+  claim if own_tray is some(name) {
+    identical(ledger.trays.get(name), (old ledger).trays.get(name))
+  }
+
   var unread = rest
   if @end == 0 {
     unread = rest.strip_prefix(header) else fail Damaged { line: 1 }
@@ -47,6 +54,7 @@ pub fn Position.replay(edit self, rest: [u8], edit ledger: Ledger) {
     size = unread.find_or_end('\n')
     damaged = Damaged { line: @lines + 1 }
     record = @parse(unread[..size]) else fail damaged
+    if own_tray == record.tray { fail TrayTaken {} }
     ledger.replay(record.tray, record.events) catch _ { fail damaged }
     @pass(unread[..size + 1])
     unread = unread[size + 1..]

@@ -1,6 +1,7 @@
 #!/usr/bin/env python3
 # Runs the built program on a real terminal device and a named pipe, with real signals and locks.
 import os
+import shutil
 import signal
 import subprocess
 import tty
@@ -9,13 +10,13 @@ PROGRAM = os.environ["PROGRAM"]
 started = []
 
 
-def run(*words):
-    return subprocess.run([PROGRAM, *words], capture_output=True, text=True, timeout=30)
+def run(*words, fed=""):
+    return subprocess.run([PROGRAM, *words], input=fed, capture_output=True, text=True, timeout=30)
 
 
 def start(tray, device):
     words = [PROGRAM, "scan", "records", tray, "--scanner", device]
-    recorder = subprocess.Popen(words, stdout=subprocess.PIPE, text=True)
+    recorder = subprocess.Popen(words, stdout=subprocess.PIPE, stderr=subprocess.STDOUT, text=True)
     started.append(recorder)
     wait_for(recorder, "feed")
     return recorder
@@ -59,6 +60,21 @@ def named_pipe():
     assert recorder.wait() == 0
 
 
+# Someone clears what look like stale locks, and resumes the tray while its recorder still runs.
+def removed_lock():
+    os.mkfifo("other-belt")
+    recorder = start("T3", "other-belt")
+    with open("other-belt", "w", buffering=1) as belt:
+        belt.write("C1\nC2\nC3\n")
+        wait_for(recorder, "counted 3 C3")
+        shutil.rmtree("records/locks")
+        assert run("scan", "records", "T3", fed="C2\nC3\nC4\n").returncode == 0
+        belt.write("C4\n")
+    assert recorder.stdout.read() == "intake: another run changed this tray, so start `scan` again\n"
+    assert recorder.wait() == 2
+    assert run("list", "records", "T3").stdout == "1 C1\n2 C2\n3 C3\n4 C4\n"
+
+
 def give_up(*_):
     raise SystemExit("timed out")
 
@@ -69,6 +85,7 @@ try:
     assert run("init", "records").returncode == 0
     serial_port_with_a_crash()
     named_pipe()
+    removed_lock()
 finally:
     for process in started:
         process.kill()
