@@ -88,6 +88,10 @@ pub fn Journal.change<E>(edit self, name: TrayName, decide: fn(edit Draft) fails
 }
 
 fn Journal.catch_up(edit self, edit log: io.Appender) {
+  claim if @own_tray is some(name) {
+    identical(@ledger.trays.get(name), (old @ledger).trays.get(name))
+  }
+
   if log.change is :other {
     var checksum: u32 = 0
     log.file.read_with(max_bytes: @position.end, piece => checksum = crc.crc32c(checksum, piece))

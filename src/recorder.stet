@@ -7,6 +7,11 @@ import ./trays { Event }
 // Once it's `unsure`, nobody knows where in the tray the scanner is, until the operator backs up.
 pub type Mode = counting | aligning(Refeed) | unsure(doubt: Doubt, reach: Size)
 
+// Any refeed is being lined up against this list.
+pub spec fn Mode.is_current(self, list: [Scan]) -> Bool {
+  if self is :aligning(refeed) { refeed.saved == list } else { true }
+}
+
 // Every start counts as a jam too, since envelopes may have gone by while nothing was recording.
 pub fn after_jam(saved: [Scan]) -> Mode {
   claim if saved.is_empty() {

@@ -3,28 +3,33 @@ import io
 import tasks
 import ./journal { Journal }
 import ./ledger { Draft, TrayName }
+import ./overlap_rules { is_certain }
 import ./recorder { Mode }
 import ./report
-import ./scans { Decoder, Message }
+import ./scans { Barcode, Decoder, Message }
 import ./trays { Refusal }
 
 // Returns whether everything that was fed since the last jam was accounted for.
 pub fn record(edit journal: Journal, name: TrayName, edit scanner: io.Reader) -> Bool {
+  // An overlap is certain for the list that the tray has when it's recorded.
+  claim before Draft.record(draft, event) {
+    if event is :aligned(overlap, fed) { is_certain(draft.tray().scans, fed, overlap) }
+  }
+
+  claim before handle(message, given, draft) {
+    message is :jam or given.is_current(draft.tray().scans)
+  }
+
   var mode = Mode.counting, decoder = Decoder.new()
-  change_and_show(edit journal, name, (edit draft) => {
-    if draft.tray().is_closed() { fail Refusal.already_closed }
-    handle(:jam, edit mode, edit draft)
-  })
+  change_and_show(edit journal, name, [:jam], edit mode)
 
   // The scans that arrive during one sync share the next, so a slow disk doesn't fall behind.
   while next_chunk(edit scanner) is some(chunk) {
+    invariant is_in_step(journal, name, mode)
+
     messages = decoder.decode(chunk)
     if messages.is_empty() { continue }
-    change_and_show(edit journal, name, (edit draft) => {
-      var text = ""
-      for message in messages { text += handle(message, edit mode, edit draft) }
-      text
-    })
+    change_and_show(edit journal, name, messages, edit mode)
   }
 
   tray = journal.ledger.tray(name)
@@ -48,24 +53,88 @@ fn next_chunk(edit scanner: io.Reader) -> List<u8>? {
   scanner.next() catch io.Error { reason: :canceled, .. } { none }
 }
 
-// Makes a change, and shows the text that `decide` returns once the change is on the disk.
-fn change_and_show<E>(
-  edit journal: Journal,
-  name: TrayName,
-  decide: fn(edit Draft) -> Text fails E,
-) {
+// Records these messages, and shows what became of them once that's on the disk.
+fn change_and_show(edit journal: Journal, name: TrayName, messages: [Message], edit mode: Mode) {
+  proved require mode is :counting or is_in_step(journal, name, mode)
+  claim if succeeds { is_in_step(journal, name, mode) }
   claim before io.write_stdout(_) { Journal.change returned _ }
+  claim if succeeds {
+    last handle_all(handled) returned text and handled == messages and io.printed() == text.bytes
+  }
 
   // A signal doesn't drop scans that have already been read.
   tasks.uncanceled(forever, () => {
     var text = ""
-    journal.change(name, (edit draft) => text = decide(edit draft))
+    journal.change(name, (edit draft) => {
+      if draft.tray().is_closed() { fail Refusal.already_closed }
+      text = handle_all(messages, edit mode, edit draft)
+    })
+
     io.write_stdout(text)
   })
 }
 
+// The mode is right for the tray's list, and the journal will take no other run's change to it.
+spec fn is_in_step(journal: Journal, name: TrayName, mode: Mode) -> Bool {
+  journal.own_tray == name
+    and journal.ledger.trays.get(name) is some(tray)
+    and mode.is_current(tray.scans)
+}
+
+fn handle_all(messages: [Message], edit mode: Mode, edit draft: Draft) -> Text {
+  claim draft.name == (old draft).name
+  claim if succeeds and (old mode).is_current((old draft).tray().scans) {
+    mode.is_current(draft.tray().scans)
+  }
+
+  claim every barcode: Barcode, other: TrayName {
+    if succeeds
+        and messages.has(:envelope(:code(barcode)))
+        and other != draft.name
+        and (old draft).ledger.was_seen(other, barcode) {
+      report.warns_of(result, barcode)
+    }
+  }
+
+  var text = ""
+  for at, message in messages {
+    invariant draft.name == (old draft).name and identical(draft.start, (old draft).start)
+    invariant if (old mode).is_current((old draft).tray().scans) {
+      mode.is_current(draft.tray().scans)
+    }
+
+    invariant every barcode: Barcode, other: TrayName {
+      if messages[..at].has(:envelope(:code(barcode)))
+          and other != draft.name
+          and (old draft).ledger.was_seen(other, barcode) {
+        report.warns_of(text, barcode)
+      }
+    }
+
+    lines = handle(message, edit mode, edit draft)
+    proof report.joining_keeps_flags(text, lines)
+    text += lines
+  }
+
+  text
+}
+
 // Returns what to tell the operator.
 fn handle(message: Message, edit mode: Mode, edit draft: Draft) -> Text {
+  spec was = (old draft).ledger.tray_or_new((old draft).name)
+  claim draft.name == (old draft).name and identical(draft.start, (old draft).start)
+
+  // The mode keeps up with the tray's list, and an open tray refuses none of its events.
+  claim if message is :jam or (old mode).is_current(was.scans) {
+    (succeeds or was.is_closed()) and mode.is_current(draft.tray().scans)
+  }
+
+  // A barcode is remembered, and if it's a duplicate the operator is told, whatever the mode.
+  claim if succeeds and message is :envelope(:code(barcode)) {
+    draft.ledger.was_seen(draft.name, barcode)
+      and if draft.ledger.is_duplicate_in(draft.name, barcode) { report.warns_of(result, barcode) }
+  }
+
   :envelope(scan) = message else {
     mode = recorder.after_jam(draft.tray().scans)
     return report.instructions(draft.name, draft.tray())
