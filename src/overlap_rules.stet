@@ -44,7 +44,7 @@ pub spec fn is_certain(saved: [Scan], fed: [Scan], overlap: Int) -> Bool {
 }
 
 // `tray` is what's printed on the real envelopes, and these scans are a pass over it from `start`.
-spec fn is_pass(scans: [Scan], tray: [Barcode], start: Int) -> Bool {
+pub spec fn is_pass(scans: [Scan], tray: [Barcode], start: Int) -> Bool {
   0 <= start and start + scans.size <= tray.size and every i in 0..scans.size {
     if scans[i] is :code(barcode) { barcode == tray[start + i] }
   }
@@ -84,5 +84,37 @@ pub proof fn true_unless_duplicates_mimic_it(
   spec assumed = saved.size - overlap
   claim assumed == start or any b in 0..overlap {
     tray[assumed + b] == tray[start + b] and any a in 0..b { tray[assumed + a] == tray[start + a] }
+  }
+}
+
+// Two pairs of true duplicates are equally far apart, so one stretch can pass for another's rescan.
+pub spec fn can_mimic_rescan(tray: [Barcode]) -> Bool {
+  any a in 0..tray.size {
+    any b in a + 1..tray.size {
+      any gap in 1..tray.size - b { repeats(tray, a, gap) and repeats(tray, b, gap) }
+    }
+  }
+}
+
+spec fn repeats(tray: [Barcode], at: Int, gap: Int) -> Bool {
+  0 <= at < at + gap < tray.size and tray[at] == tray[at + gap]
+}
+
+pub proof fn true_without_mimics(
+  tray: [Barcode],
+  saved: [Scan],
+  fed: [Scan],
+  start: Int,
+  overlap: Int,
+) {
+  require is_pass(saved, tray, 0), is_pass(fed, tray, start), is_certain(saved, fed, overlap)
+  require not can_mimic_rescan(tray)
+  claim overlap == saved.size - start
+
+  spec assumed = saved.size - overlap
+  spec first = min(assumed, start)
+  spec gap = max(assumed, start) - first
+  prove every i in 0..overlap {
+    if gap > 0 and is_match(saved, fed, overlap, i) { repeats(tray, first + i, gap) }
   }
 }

@@ -1,4 +1,6 @@
 // Records a tray from a scanner, until the scanner's input ends or the task is canceled.
+part refeed_proofs
+
 import io
 import tasks
 import ./journal { Journal }
