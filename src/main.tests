@@ -1,8 +1,10 @@
 // These tests run the real main on a simulated machine.
+import random
 import server/scenarios {
   CommandResult, becomes_true, check_all_or_nothing, check_concurrent, power_loss, run_command,
   start_command, write_file,
 }
+import ./model { Center, printed_on }
 
 fn with_intake(scene: fn()) {
   scenarios.run(main, autostart: false, () => {
@@ -281,5 +283,64 @@ test "a signal ends the scan with its tally" with scenarios {
     scanner.signal(:int)
     expect scanner.wait_for_exit(1s) == 130
     expect scanner.stdout().ends_with("tray T1 is open: 1 envelope, 1 readable and 0 unreadable\n")
+  })
+}
+
+fn is_about_a_scan(line: Str) -> Bool {
+  ["held ", "lined up", "rescan ", "counted "].any(word => line.starts_with(word))
+}
+
+// Each pass misses a fifth of the codes, and ends in a jam. The operator backs up by a random
+// amount, or sometimes skips ahead. Now and then a recorder is killed, or its tray restarted.
+test "three recorders that keep jamming show what's really in their trays" (seed: u32)
+    with scenarios {
+  set_time_limit(120s)
+  with_intake(() => {
+    var rng = random.new(seed), center = Center.new(3), lined_up = 0
+    var scanners = List.filled_by(3, tray => start_command("scan d T{tray}"))
+    for round in 0..30 {
+      tray = if round < 3 { round } else { rng.below(3) }
+      edit scanner = scanners[tray]
+      if rng.below(4) == 0 {
+        scanner.signal(:kill)
+        _ = scanner.wait_for_exit(1s)
+        if round >= 3 and rng.below(3) == 0 {
+          expect run_command("restart d T{tray}").exit_code == 0
+          center.restart(tray)
+        }
+
+        scanner = start_command("scan d T{tray}")
+      }
+
+      saved = center.lists[tray].size
+      start = if saved == 0 { 0 } else { max(saved + 1 - rng.below(9), 0) }
+      words = List.filled_by(3 + rng.below(12), i => {
+        if rng.below(5) == 0 { "?" } else { printed_on(tray, start + i) }
+      })
+
+      expect becomes_true(1s, () => not scanner.stdout().is_empty())
+      earlier = scanner.stdout().size
+      scanner.type_text("{words.join("\n")}\nJAM\n")
+      expect becomes_true(1s, () => scanner.stdout()[earlier..].contains("\ntray "))
+
+      shown = scanner.stdout()
+      lines = shown[earlier..].lines().filter(is_about_a_scan)
+      held = lines.count(line => line.starts_with("held "))
+      expect lines.join("\n") == center.pass(tray, start, words, held).join("\n")
+      if saved > 0 and held < words.size { lined_up += 1 }
+    }
+
+    expect lined_up > 0
+    var flags = Set<Text>()
+    for tray, scanner in scanners {
+      scanner.close_input()
+      expect scanner.wait_for_exit(1s) == 0
+      receipt = run_command("close d T{tray} {center.lists[tray].size}").stdout
+      expect receipt.lines().sorted().join("\n") == center.receipt(tray).join("\n")
+      flags.extend(center.receipt(tray).filter(line => line.starts_with("DUPLICATE")))
+    }
+
+    duplicates = run_command("duplicates d").stdout
+    expect duplicates.lines().sorted().join("\n") == flags.keys().sorted().join("\n")
   })
 }

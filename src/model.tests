@@ -1,0 +1,93 @@
+// A plain model of a center, which knows the real envelopes. It shares no code with the program.
+
+// Trays are named T0, T1 and so on. A list has "?" for an envelope that hasn't been read.
+pub type Center { pub readonly lists: List<List<Text>>, seen: List<Set<Text>> }
+
+pub fn Center.new(trays: Size) -> Center {
+  Center { lists: List.filled(trays, List<Text>()), seen: List.filled(trays, Set<Text>()) }
+}
+
+// Some barcodes are in two trays, and some are twice in one. No two pairs in a tray are equally far
+// apart, since that could mimic a rescan (NOTES.md).
+pub fn printed_on(tray: Int, envelope: Int) -> Text {
+  number = if envelope % 7 == 6 { envelope - 1 - envelope / 7 } else { envelope }
+  if number % 4 == 1 and number % 3 != tray { "S{number}" } else { "E{tray}-{number}" }
+}
+
+fn Center.label(self, tray: Int, word: Str) -> Text {
+  if word == "?" { return word }
+  var warnings = List<Text>()
+  for other, seen in @seen {
+    if other != tray and seen.has(word) { warnings.push("seen in tray T{other}") }
+  }
+
+  copies = @lists[tray].count(listed => listed == word)
+  if copies > 1 { warnings.push("{copies} times in this tray") }
+  if warnings.is_empty() { word } else { "{word} DUPLICATE: {warnings.join(", ")}" }
+}
+
+fn Center.put(edit self, tray: Int, envelope: Int, word: Str) {
+  edit list = @lists[tray]
+  if envelope == list.size { list.push(word) } else if word != "?" { list[envelope] = word }
+}
+
+// Returns the lines for a pass that really began at `start`, and whose first scans were held. The
+// scan after those, if there is one, lines it up.
+pub fn Center.pass(edit self, tray: Int, start: Int, words: [Text], held: Int) -> List<Text> {
+  for word in words {
+    if word != "?" { @seen[tray].add(word) }
+  }
+
+  saved = @lists[tray].size
+  var lines = words[..held].map(word => "held {@label(tray, word)}"), done = held
+  if saved > 0 and held < words.size {
+    done += 1
+    lines.push("lined up: the refeed began at envelope {start + 1}")
+    for i in 0..done { @put(tray, start + i, words[i]) }
+    for at in start..start + done {
+      kind = if at < saved { "rescan" } else { "counted" }
+      lines.push("{kind} {at + 1} {@label(tray, @lists[tray][at])}")
+    }
+  }
+
+  for i in done..words.size {
+    @put(tray, start + i, words[i])
+    lines.push("counted {start + i + 1} {@label(tray, words[i])}")
+  }
+
+  lines
+}
+
+pub fn Center.restart(edit self, tray: Int) { @lists[tray].clear() }
+
+fn Center.places(self, barcode: Str) -> List<Text> {
+  var places = List<Text>()
+  for tray, list in @lists {
+    for at, word in list {
+      if word == barcode { places.push("tray T{tray} envelope {at + 1}") }
+    }
+
+    if @seen[tray].has(barcode) and not list.has(barcode) {
+      places.push("tray T{tray} (seen but not on its list)")
+    }
+  }
+
+  places
+}
+
+// Returns the lines of a closed tray's receipt, sorted.
+pub fn Center.receipt(self, tray: Int) -> List<Text> {
+  list = @lists[tray]
+  missed = list.count(word => word == "?")
+  total = list.size.with_noun("envelope", "envelopes")
+  var lines: List<Text> = [
+    "tray T{tray} is closed: {total}, {list.size - missed} readable and {missed} unreadable",
+  ]
+  for barcode in @seen[tray] {
+    if not list.has(barcode) { lines.push("seen but not on the list: {barcode}") }
+    places = @places(barcode)
+    if places.size > 1 { lines.push("DUPLICATE {barcode}: {places.join(", ")}") }
+  }
+
+  lines.sorted()
+}
