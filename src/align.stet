@@ -3,7 +3,9 @@
 // An `overlap` of k says that the refeed began k envelopes before the end of the saved list. It
 // *fits* if no envelope then has two different barcodes, and an envelope *matches* if its barcode
 // was read both times.
-import ./overlap_rules { has_match, is_certain, is_possible, has_two_matches, is_match }
+import ./overlap_rules {
+  has_code_from, has_match, is_certain, is_good_advice, is_possible, has_two_matches, is_match,
+}
 import ./scans { Scan }
 
 // A single match could be a true duplicate that happens to follow its twin.
@@ -110,22 +112,70 @@ fn count_matches(saved: [Scan], fed: [Scan], overlap: Size) -> Int {
   matches
 }
 
-// Returns the index of an envelope to back up to, which is more than `reach` from the end. Its
-// barcode is on no other saved envelope, and there's a readable one to spare after it. Returns none
-// if the list has no such envelope. This is only advice: the refeed is judged like any other.
+// Returns the index of an envelope to back up to, from which a clean refeed is sure to line up. If
+// it can, it leaves a readable envelope to spare. This is only advice: the refeed is judged like
+// any other.
 pub fn suggest_start(saved: [Scan], reach: Size) -> Size? {
-  var copies = Map<Scan, Int>()
-  for scan in saved { copies.increment(scan) }
+  claim if result is some(at) {
+    is_good_advice(saved, reach, at)
+  } else {
+    every at in 0..saved.size { not is_good_advice(saved, reach, at) }
+  }
 
-  var readable = 0, enough: Size? = none
-  for at, scan in reverse saved {
-    if scan is :unreadable { continue }
+  last_code = try saved.find_last_where(scan => scan is :code(_))
+  copies = count_copies(saved)
+  var readable = 1, enough: Size? = none, shift = 0
+  for at in reverse 0..last_code {
+    invariant if enough is some(found) {
+      is_good_advice(saved, reach, found)
+    } else {
+      every later in at..saved.size { not is_good_advice(saved, reach, later) }
+    }
+
+    if saved[at] is :unreadable { continue }
     readable += 1
-    if readable >= min_matches and saved.size - at > reach and copies.get(scan) == 1 {
-      if readable > min_matches { return at }
+    if saved.size - at <= reach or copies.get(saved[at]) != 1 { continue }
+
+    // A run of unreadable envelopes gives one start after another a rival at the same distance.
+    if find_rival(saved, at, last_code, likely: at + shift) is some(rival) {
+      shift = rival - at
+    } else if readable > min_matches {
+      return at
+    } else {
       enough = at
     }
   }
 
   enough
+}
+
+fn count_copies(scans: [Scan]) -> Map<Scan, Int> {
+  claim every scan: Scan { (result.get(scan) else 0) == scans.count_of(scan) }
+
+  var copies = Map<Scan, Int>()
+  for scan in scans { copies.increment(scan) }
+  copies
+}
+
+// Returns another index, up to `last`, where a refeed from `at` could seem to begin.
+fn find_rival(saved: [Scan], at: Size, last: Size, likely: Int) -> Size? {
+  require at <= last < saved.size
+  claim if result is some(rival) {
+    rival != at and rival <= last and is_possible(saved, saved[at..], saved.size - rival)
+  } else {
+    every other in 0..last + 1 {
+      other == at or not is_possible(saved, saved[at..], saved.size - other)
+    }
+  }
+
+  tail = saved[at..]
+  if 0 <= likely <= last and likely != at and fits(saved, tail, saved.size - likely) {
+    return likely
+  }
+
+  for other in reverse 0..last + 1 {
+    if other != at and fits(saved, tail, saved.size - other) { return other }
+  }
+
+  none
 }

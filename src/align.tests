@@ -49,8 +49,20 @@ test "the advice is a unique barcode beyond the doubt" {
   expect suggest_start(scans_of("A B C D E"), 0) == 2
   expect suggest_start(scans_of("A B C D E"), 3) == 1
   expect suggest_start(scans_of("X ? A B A B"), 0) == 0
-  expect suggest_start(scans_of("A ? B"), 0) == 0
+  expect suggest_start(scans_of("A B ?"), 0) == 0
   expect suggest_start(scans_of(each("", "A", "? A ?", "A B A B")), 0) is none
+}
+
+test "the advice goes back past whatever unreadable envelopes could hide" {
+  // If the tray ends here, B C D could be its first three envelopes.
+  expect judge_words("? ? ? A B C D", "B C D") == :undecided
+  expect suggest_start(scans_of("? ? ? A B C D"), 0) == 3
+
+  // In these two, an unreadable envelope turns out to be a duplicate of the last.
+  expect judge_words("P Q X ? M ? N", "X N M O N") is :unsure(:several_overlaps, _)
+  expect suggest_start(scans_of("P Q X ? M ? N"), 0) == 1
+  expect judge_words("A ? B", "A B B") is :unsure(:several_overlaps, _)
+  expect suggest_start(scans_of("A ? B"), 0) is none
 }
 
 // Every list of this size over three barcodes and a failed read.
@@ -91,6 +103,31 @@ test "every small case agrees with a plain search" {
         some([(_, 1)]) => expect verdict is :unsure(:too_few_matches, _)
         some([(overlap, _)]) => expect verdict is :aligned(found) and found == overlap
         some(_) => expect verdict is :unsure(:several_overlaps, _)
+      }
+    }
+  }
+}
+
+// Every way that a clean pass could read these envelopes, with D as a barcode that's new.
+fn clean_reads(scans: [Scan]) -> List<List<Scan>> {
+  last = scans.last() else return [[]]
+  choices: List<Scan> = if last is :unreadable { scans_of("A B C D") } else { [last] }
+  clean_reads(scans[..scans.size - 1]).flat_map(list => choices.map(scan => list + [scan]))
+}
+
+fn always_lines_up(saved: [Scan], at: Size) -> Bool {
+  clean_reads(saved[at..]).all(fed => judge(saved, fed) == :aligned(fed.size))
+}
+
+test "in every small case, the advice works, and there's some unless nothing would" {
+  reach = each(0, 3)
+  for saved in all_lists(each(0..=5)) {
+    if suggest_start(saved, reach) is some(at) {
+      expect saved.size - at > reach and always_lines_up(saved, at)
+    } else {
+      for at in 0..saved.size - reach {
+        is_easy_to_find = saved[at] is :code(_) and saved.count(scan => scan == saved[at]) == 1
+        expect not (is_easy_to_find and always_lines_up(saved, at))
       }
     }
   }

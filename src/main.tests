@@ -67,6 +67,14 @@ test "an ambiguous overlap counts nothing until a longer one is fed" with scenar
   })
 }
 
+test "the advised refeed lines up, even if the tray has no more envelopes" with scenarios {
+  with_intake(() => {
+    expect feed("T1", "? ? ? A B C D JAM").stdout.contains("back up to envelope 4 (A) or earlier")
+    refeed = feed("T1", "A B C D")
+    expect refeed.exit_code == 0 and refeed.stdout.contains("the refeed began at envelope 4\n")
+  })
+}
+
 test "a refeed or a line that stops early isn't counted" with scenarios {
   with_intake(() => {
     _ = feed("T1", "A B C D")

@@ -43,6 +43,28 @@ pub spec fn is_certain(saved: [Scan], fed: [Scan], overlap: Int) -> Bool {
     }
 }
 
+// The list from `at` on has two barcodes. It conflicts with every other place in the list where a
+// refeed could begin and find a match, so it doesn't matter what's on the unreadable envelopes.
+pub spec fn is_sure_start(saved: [Scan], at: Int) -> Bool {
+  0 <= at < saved.size
+    and saved[at] is :code(_)
+    and has_code_from(saved, at + 1)
+    and every other in 0..saved.size {
+      if other != at and has_code_from(saved, other) {
+        not is_possible(saved, saved[at..], saved.size - other)
+      }
+    }
+}
+
+pub spec fn has_code_from(saved: [Scan], start: Int) -> Bool {
+  any at in 0..saved.size { at >= start and saved[at] is :code(_) }
+}
+
+// It's also more than `reach` from the end, and the operator can find it by its barcode.
+pub spec fn is_good_advice(saved: [Scan], reach: Int, at: Int) -> Bool {
+  is_sure_start(saved, at) and saved.size - at > reach and saved.count_of(saved[at]) == 1
+}
+
 // `tray` is what's printed on the real envelopes, and these scans are a pass over it from `start`.
 pub spec fn is_pass(scans: [Scan], tray: [Barcode], start: Int) -> Bool {
   0 <= start and start + scans.size <= tray.size and every i in 0..scans.size {

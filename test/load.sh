@@ -9,6 +9,13 @@ seq 1000001 | "$PROGRAM" scan large T1 > /dev/null
 "$PROGRAM" close large T1 1000001 > receipt
 echo 'tray T1 is closed: 1000001 envelopes, 1000001 readable and 0 unreadable' | diff - receipt
 
+# A scanner reads nothing for a long stretch, so the advice has to reach back by more than that.
+"$PROGRAM" init blind
+{ seq 20000 | sed 's/.*/?/'; seq 20001 50000; } | "$PROGRAM" scan blind T1 > /dev/null
+seq 30000 50000 | "$PROGRAM" scan blind T1 > refeed
+grep -q 'back up to envelope 30000 ' refeed
+grep -qx 'lined up: the refeed began at envelope 30000' refeed
+
 # Four scanners share a journal. Each jams half way, and sees one barcode that the others see too.
 feed() {
   for envelope in $(seq 1 50) JAM $(seq 46 100); do
