@@ -52,6 +52,9 @@ pub fn Refeed.verdict(self) -> Verdict {
     if is_certain(@saved, @fed, overlap) { result is :aligned(chosen) and chosen == overlap }
   }
 
+  claim (result is :undecided)
+    == any overlap in @fed.size + 1..@saved.size + 1 { is_possible(@saved, @fed, overlap) }
+
   if @fed.size < @longest { return :undecided }
 
   var found: Size? = none

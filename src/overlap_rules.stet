@@ -140,3 +140,63 @@ pub proof fn true_without_mimics(
     if gap > 0 and is_match(saved, fed, overlap, i) { repeats(tray, first + i, gap) }
   }
 }
+
+// The pass reads every envelope from `start` to the end of the saved list.
+pub spec fn is_clean_refeed(fed: [Scan], saved: [Scan], tray: [Barcode], start: Int) -> Bool {
+  is_pass(fed, tray, start)
+    and start + fed.size == saved.size
+    and every scan in fed { scan is :code(_) }
+}
+
+pub spec fn has_duplicate_in(tray: [Barcode], start: Int, end: Int) -> Bool {
+  any at in start..end {
+    any gap in 1..end - at { repeats(tray, at, gap) }
+  }
+}
+
+// A clean refeed from a sure start is certain. So is one from further back, unless it has a true
+// duplicate: all of A X B A could also be a rescan of just the last A.
+pub proof fn certain_from_sure_start(
+  tray: [Barcode],
+  saved: [Scan],
+  fed: [Scan],
+  sure: Int,
+  start: Int,
+) {
+  require is_pass(saved, tray, 0),
+    is_clean_refeed(fed, saved, tray, start),
+    is_sure_start(saved, sure)
+  require start == sure or (start < sure and not has_duplicate_in(tray, start, saved.size))
+  claim is_certain(saved, fed, fed.size)
+
+  spec extra = sure - start
+  prove every at in sure..saved.size {
+    if saved[at] is :code(_) { is_match(saved, fed, fed.size, at - start) }
+  }
+
+  prove has_two_matches(saved, fed, fed.size)
+
+  // A rival of the refeed would be a rival of the sure start too.
+  prove every other in extra..saved.size + 1 {
+    if is_possible(saved, fed, other) { is_possible(saved, saved[sure..], other - extra) }
+  } by {
+    prove every i in 0..min(other - extra, saved.size - sure) {
+      could_be_same(saved[saved.size - other + extra + i], fed[extra + i])
+        and could_be_same(saved[saved.size - other + extra + i], saved[sure + i])
+    }
+  }
+
+  prove every other in fed.size + 1..saved.size + 1 { not is_possible(saved, fed, other) } by {
+    prove has_code_from(saved, saved.size - other + extra)
+  }
+
+  prove every other in 0..fed.size {
+    if has_match(saved, fed, other) {
+      has_code_from(saved, saved.size - other) and has_duplicate_in(tray, start, saved.size)
+    }
+  } by {
+    prove every i in 0..other {
+      if is_match(saved, fed, other, i) { repeats(tray, start + i, fed.size - other) }
+    }
+  }
+}

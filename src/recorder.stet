@@ -1,6 +1,6 @@
 // Decides what each scan does to a tray: counts it, holds it, or ends a refeed.
 import ./align { Doubt, Refeed }
-import ./overlap_rules { is_certain }
+import ./overlap_rules { is_certain, is_possible }
 import ./scans { Scan }
 import ./trays { Event }
 
@@ -40,6 +40,13 @@ pub fn Mode.step(edit self, scan: Scan) -> Event {
   claim if old self is :aligning(was) {
     every overlap in 0..was.saved.size + 1 {
       if is_certain(was.saved, was.fed + [scan], overlap) { result is :aligned(_, _) }
+    }
+  }
+
+  // Nor would one that gave up while an overlap was still being fed.
+  claim if old self is :aligning(was) {
+    every overlap in was.fed.size + 2..was.saved.size + 1 {
+      if is_possible(was.saved, was.fed + [scan], overlap) { self is :aligning(_) }
     }
   }
 

@@ -2,7 +2,11 @@
 // program never calls them.
 part of scanning
 
-import ./overlap_rules { can_mimic_rescan, is_pass, true_without_mimics }
+import ./align
+import ./overlap_rules {
+  can_mimic_rescan, certain_from_sure_start, has_duplicate_in, is_clean_refeed, is_pass,
+  is_possible, true_without_mimics,
+}
 import ./scans { Scan }
 
 // `real` is what's printed on the tray's envelopes, and `pass` scans them from index `start`. What
@@ -37,5 +41,57 @@ pub fn refeed_counts_each_once(
     }
 
     _ = handle(:envelope(scan), edit mode, edit draft)
+  }
+}
+
+// An operator who backs up as advised, and gets clean reads, is lined up at the last saved
+// envelope.
+pub fn advised_refeed_lines_up(
+  real: [Barcode],
+  reach: Size,
+  start: Size,
+  pass: [Scan],
+  edit mode: Mode,
+  edit draft: Draft,
+) {
+  spec saved = (old draft).tray().scans
+  proved require not draft.tray().is_closed() and is_pass(draft.tray().scans, real, 0)
+  proved require is_clean_refeed(pass, draft.tray().scans, real, start)
+  proved require align.suggest_start(draft.tray().scans, reach) is some(advised)
+    and (start == advised
+      or (start < advised and not has_duplicate_in(real, start, start + pass.size)))
+  claim succeeds and mode is :counting and draft.tray().scans == saved[..start] + pass
+
+  spec sure = align.suggest_start(saved, reach) else 0
+  proof certain_from_sure_start(real, saved, pass, sure, start)
+  _ = handle(:jam, edit mode, edit draft)
+  for at, scan in pass {
+    invariant not draft.tray().is_closed()
+    invariant if at < pass.size {
+      draft.tray().scans == saved
+        and mode is :aligning(refeed)
+        and refeed.saved == saved
+        and refeed.fed == pass[..at]
+    } else {
+      mode is :counting and draft.tray().scans == saved[..start] + pass
+    }
+
+    prove pass[..at] + [scan] == pass[..at + 1]
+    prove is_possible(saved, pass[..at + 1], pass.size)
+    prove if at + 1 == pass.size { pass[..at] + [scan] == pass }
+    prove is_certain(saved, pass, pass.size)
+    prove every overlap in 0..saved.size + 1 {
+      if is_certain(saved, pass, overlap) { overlap == pass.size }
+    }
+
+    _ = handle(:envelope(scan), edit mode, edit draft)
+    prove if at + 1 < pass.size { mode is :aligning(_) }
+    prove if at + 1 == pass.size { mode is :counting }
+    prove if at + 1 == pass.size { draft.tray().scans.size == saved.size }
+    prove if at + 1 == pass.size {
+      every i in 0..saved.size {
+        draft.tray().scans[i] == if i < start { saved[i] } else { pass[i - start] }
+      }
+    }
   }
 }
