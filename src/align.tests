@@ -65,6 +65,12 @@ test "the advice goes back past whatever unreadable envelopes could hide" {
   expect suggest_start(scans_of("A ? B"), 0) is none
 }
 
+test "backing up past the advice, to a true duplicate, can be ambiguous" {
+  expect suggest_start(scans_of("A X B A"), 0) == 1
+  expect judge_words("A X B A", "X B A") == :aligned(3)
+  expect judge_words("A X B A", "A X B A") == :unsure(:several_overlaps, 4)
+}
+
 // Every list of this size over three barcodes and a failed read.
 fn all_lists(size: Int) -> List<List<Scan>> {
   if size == 0 { return [[]] }

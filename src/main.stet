@@ -10,6 +10,9 @@ import ./report
 import ./scanning
 import ./trays { Refusal }
 
+// No command changes a tray without first taking its lock.
+claim before Journal.change(_, name, _) { Journal.lock_tray(_, name) returned _ }
+
 // Records trays of envelopes, and tells rescans from true duplicates.
 type Command =
   | init(folder: cli.File)                               // set up a folder for the records
@@ -63,6 +66,17 @@ fn open_with_tray(folder: Path, name: TrayName) -> Journal {
 }
 
 fn close(folder: Path, name: TrayName, hand_count: Size) {
+  // All that's printed is the receipt of a tray that's saved as closed, at this hand count.
+  claim before report.receipt(ledger, closed) {
+    Journal.change returned _
+      and closed == name
+      and ledger.tray_or_new(name).hand_count == hand_count
+  }
+
+  claim if succeeds {
+    last report.receipt returned text and io.printed() == text.bytes
+  }
+
   var intake = open_with_tray(folder, name)
   _lock = intake.lock_tray(name)
   intake.change(name, (edit draft) => {

@@ -75,6 +75,19 @@ test "the advised refeed lines up, even if the tray has no more envelopes" with 
   })
 }
 
+test "one matching barcode isn't enough, and the overlap that's then advised is" with scenarios {
+  with_intake(() => {
+    shown = feed("T1", "A B C D JAM D E JAM B C D E")
+    expect shown.stdout.contains("""
+      held D
+      UNSURE: only one barcode matches, and it could be a true duplicate
+      not counting: back up to envelope 2 (B) or earlier, send JAM, and feed again
+      held E
+      """)
+    expect shown.exit_code == 0 and shown.stdout.contains("rescan 4 D\ncounted 5 E\n")
+  })
+}
+
 test "a refeed or a line that stops early isn't counted" with scenarios {
   with_intake(() => {
     _ = feed("T1", "A B C D")
