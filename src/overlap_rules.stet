@@ -89,7 +89,7 @@ pub proof fn true_if_one_was_reread(
 
   // The true overlap is possible and has a match, and only a certain one can be both.
   prove is_possible(saved, fed, saved.size - start)
-  prove is_match(saved, fed, saved.size - start, reread)
+  prove is_match(saved, fed, saved.size - start, reread)  // The reread envelope is that match.
 }
 
 // Wherever the refeed began, even past the saved list, a certain overlap is the true one unless the
@@ -132,13 +132,6 @@ pub proof fn true_without_mimics(
   require is_pass(saved, tray, 0), is_pass(fed, tray, start), is_certain(saved, fed, overlap)
   require not can_mimic_rescan(tray)
   claim overlap == saved.size - start
-
-  spec assumed = saved.size - overlap
-  spec first = min(assumed, start)
-  spec gap = max(assumed, start) - first
-  prove every i in 0..overlap {
-    if gap > 0 and is_match(saved, fed, overlap, i) { repeats(tray, first + i, gap) }
-  }
 }
 
 // The pass reads every envelope from `start` to the end of the saved list.
@@ -170,33 +163,9 @@ pub proof fn certain_from_sure_start(
   claim is_certain(saved, fed, fed.size)
 
   spec extra = sure - start
-  prove every at in sure..saved.size {
-    if saved[at] is :code(_) { is_match(saved, fed, fed.size, at - start) }
-  }
-
-  prove has_two_matches(saved, fed, fed.size)
 
   // A rival of the refeed would be a rival of the sure start too.
   prove every other in extra..saved.size + 1 {
     if is_possible(saved, fed, other) { is_possible(saved, saved[sure..], other - extra) }
-  } by {
-    prove every i in 0..min(other - extra, saved.size - sure) {
-      could_be_same(saved[saved.size - other + extra + i], fed[extra + i])
-        and could_be_same(saved[saved.size - other + extra + i], saved[sure + i])
-    }
-  }
-
-  prove every other in fed.size + 1..saved.size + 1 { not is_possible(saved, fed, other) } by {
-    prove has_code_from(saved, saved.size - other + extra)
-  }
-
-  prove every other in 0..fed.size {
-    if has_match(saved, fed, other) {
-      has_code_from(saved, saved.size - other) and has_duplicate_in(tray, start, saved.size)
-    }
-  } by {
-    prove every i in 0..other {
-      if is_match(saved, fed, other, i) { repeats(tray, start + i, fed.size - other) }
-    }
   }
 }
