@@ -9,6 +9,13 @@
 - **Does a scan that was never counted still count as "seen"?** We say yes. A barcode from a refeed
   that couldn't be lined up, or from before a tray was restarted, still flags that barcode in other
   trays. Staff may get a flag for an envelope that only moved.
+- **Should the advice be sure, or short?** We say sure: it has to work even if the tray has no more
+  envelopes, or an unreadable one hides a duplicate. So after a run of 20 unreadable envelopes
+  anywhere in a tray, the operator is asked to back up by more than 20, and `A ? B` is restarted,
+  though a shorter refeed would usually have lined up.
+- **Should the advice still say "or earlier"?** We kept it. But backing up further, to a true
+  duplicate of one of the last envelopes, can make the refeed ambiguous, as feeding all of `A X B A`
+  does. Nothing is miscounted, and the operator is told what to do next.
 
 ## Rules that must always hold
 1. An envelope that's fed again is counted once.
@@ -19,6 +26,7 @@
 4. A tray closes only when its readable and unreadable envelopes add up to the hand count.
 5. A closed tray's list never changes.
 6. What `scan` has shown as counted, or `close` as closed, survives a crash or a power cut.
+7. An operator who backs up to the advised envelope, and gets clean reads, is lined up.
 
 ## Other rules
 - A line ends with CR, LF or both. Blank lines and the spaces around a barcode are ignored.

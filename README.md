@@ -55,6 +55,10 @@ has passed the end of every such overlap. Otherwise `scan` prints `UNSURE`, name
 back up to, and counts nothing until the next `JAM`. NOTES.md has the one case that can fool this
 rule, which the hand count then catches.
 
+The envelope that `scan` names is usually the third from the end. It's further back when unreadable
+envelopes or duplicates could make that refeed ambiguous, and if no envelope will do, `scan` says to
+restart the tray. That's only advice, and any refeed that meets the rule is accepted.
+
 The records are one text file, FOLDER/journal, with a checksum on each line. Scans are synced to it
 before they're shown. Several scanners can share it, and each holds a lock on its tray and its
 device. Every command reads all of it, which takes about a second and 200 MB for a million
@@ -62,23 +66,63 @@ envelopes.
 
 ## What's proved
 
-- The recorder accepts a refeed only under the rule above, and holds its scans uncounted until then.
-  A refeed that meets the rule when it's judged is always accepted.
-- Suppose that the envelopes keep their order, each pass scans every one that it goes over, and a
-  barcode is read correctly or not at all. Then an accepted overlap is the true one if any refed
-  envelope was read both times. If none was, it's still the true one, unless the tray has two pairs
-  of true duplicates that are equally far apart.
-- Accepting an overlap adds just the envelopes after it, and changes no barcode that was saved.
-- An open tray closes exactly when its readable and unreadable envelopes add up to the hand count,
-  and a closed tray refuses every change.
-- A tray remembers each barcode that was recorded for it, even after a restart. The set of
-  duplicates is exactly the barcodes that were seen in two trays or are twice on one tray's list.
+**Counted once.** The second and third points suppose that the envelopes keep their order, each pass
+scans every one that it goes over, an empty tray is fed from its first envelope, and a barcode is
+read correctly or not at all.
+
+- `scan` accepts a refeed only under the rule above, judged against the list that the tray has at
+  that moment, and holds its scans uncounted until then. A refeed that meets the rule when it's
+  judged is always accepted. That adds just the envelopes after the overlap, and changes no barcode
+  that was saved.
+- However often it jams, the list is the start of the real tray, with each envelope once, and while
+  the recorder is counting it ends at the last envelope fed. The exception is a tray with two pairs
+  of true duplicates that are equally far apart. Even there, an accepted overlap is the true one if
+  any refed envelope was read both times.
+- An operator who backs up to the advised envelope, and gets clean reads, is lined up at the last
+  saved envelope, whatever is on the unreadable ones. So is one who backs up further, unless two of
+  the envelopes that are fed again have the same barcode.
+
+**Always flagged.**
+
+- A tray remembers each barcode that was recorded for it, even after a restart. The duplicates are
+  exactly the barcodes that were seen in two trays or are twice on one tray's list. A receipt gets
+  exactly those that its tray saw. Their places are exactly the envelopes that list them, and the
+  trays that saw them but don't list them.
+- The text of a receipt, and of `duplicates`, says `DUPLICATE` for each of its duplicates.
+- When `scan` records a barcode that it knows was seen in another tray, what it prints flags that
+  barcode, whether it's counted, held or ends a refeed. A barcode that's in no other tray, and is
+  at most once on this one's list, is labeled with no flag.
+
+**Closing and saving.**
+
+- An open tray closes exactly when its readable and unreadable envelopes add up to the hand count.
+  `close` makes a receipt only for a tray that's closed at the count it was given, and succeeds only
+  if it prints it. A closed tray refuses every change, and a change to one tray alters no other.
+- The events that a change keeps, replayed on the trays that it began with, give the trays that it
+  ended with. All of them are handed to the journal as one record, which is added once.
+- `scan` waits for a successful sync before it shows a scan, and so does `close` before its receipt.
+  A command takes a tray's lock before it changes that tray.
 
 ## What's only tested
 
-Reading the scanner's lines, the commands that connect those rules, the advice on how far to back
-up, and everything that's printed, which includes picking out a receipt's duplicates and their
-places. So are the journal and the locks. It's proved that `scan` waits for a successful sync before
-it shows a scan, but that the scans then survive is tested, with simulated kills, power cuts, disk
-failures and concurrent runs. The scripts in test/ use a pseudo-terminal, a named pipe, real signals,
-four scanners at once and a million envelopes. No real scanner has been tried.
+- Reading the scanner's lines, and handing each one to the recorder once and in order.
+- The rest of what's printed: the numbers, which line a flag is on, how the places and the advice
+  are worded, and that a receipt has no extra lines. So are the exit codes, and the wiring of the
+  other commands.
+- That the advice stays near the end of the list, and that a restart is advised only when no
+  envelope with a barcode of its own, and beyond the last doubt, is sure to work. The first has
+  examples, and the second is tried on every list of up to five envelopes over three barcodes.
+- That a journal line reads back as it was written, that each run catches up with the others' lines,
+  and that the locks keep other runs out.
+- That synced scans survive, with simulated kills, power cuts, disk failures and concurrent runs.
+
+One test runs three recorders through drawn jams, kills and restarts, and compares their scan lines
+and receipts with a model that knows the real envelopes. The scripts in test/ use a pseudo-terminal,
+named pipes, real signals, a removed lock, four scanners at once and a million envelopes. No real
+scanner has been tried.
+
+## What's checked as it runs
+
+Each journal line's checksum, and that its events are ones that the tray accepts. `scan` also checks
+at every turn that no other run has changed its tray, and stops if one has. The proof that a refeed
+is judged against the current list rests on that check.

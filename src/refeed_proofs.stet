@@ -76,6 +76,8 @@ pub fn advised_refeed_lines_up(
       mode is :counting and draft.tray().scans == saved[..start] + pass
     }
 
+    // The true overlap keeps the recorder waiting until the last scan, and is then the only certain
+    // one.
     prove pass[..at] + [scan] == pass[..at + 1]
     prove is_possible(saved, pass[..at + 1], pass.size)
     prove if at + 1 == pass.size { pass[..at] + [scan] == pass }
