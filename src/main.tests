@@ -67,6 +67,16 @@ test "an ambiguous overlap counts nothing until a longer one is fed" with scenar
   })
 }
 
+// The tray is really P Q A B A B, and its last four envelopes are fed again.
+test "a refeed isn't counted twice when failed reads hide its true overlap" with scenarios {
+  with_intake(() => {
+    _ = feed("T1", "P Q ? ? A B")
+    refeed = feed("T1", "A B ? ?")
+    expect run_command("list d T1").stdout == "1 P\n2 Q\n3 ?\n4 ?\n5 A\n6 B\n"
+    expect refeed.exit_code == 1 and refeed.stdout.contains("UNSURE: the refeed fits in more than")
+  })
+}
+
 test "the advised refeed lines up, even if the tray has no more envelopes" with scenarios {
   with_intake(() => {
     expect feed("T1", "? ? ? A B C D JAM").stdout.contains("back up to envelope 4 (A) or earlier")
