@@ -44,6 +44,45 @@ pub fn refeed_counts_each_once(
   }
 }
 
+// Duplicates that mimic a rescan can only leave the list short, which the hand count shows. If the
+// list has the right size, it's right.
+pub fn refeed_counts_none_twice(
+  real: [Barcode],
+  start: Size,
+  pass: [Scan],
+  edit mode: Mode,
+  edit draft: Draft,
+) {
+  spec saved = (old draft).tray().scans
+  proved require not draft.tray().is_closed() and is_pass(draft.tray().scans, real, 0)
+  proved require is_pass(pass, real, start)
+  claim succeeds
+    and if mode is :counting {
+      is_right_or_short(draft.tray().scans, real, start + pass.size)
+    } else {
+      draft.tray().scans == saved
+    }
+
+  _ = handle(:jam, edit mode, edit draft)
+  for at, scan in pass {
+    invariant not draft.tray().is_closed() and mode.is_current(draft.tray().scans)
+    invariant if mode is :aligning(refeed) { refeed.fed == pass[..at] }
+    invariant if mode is :counting {
+      is_right_or_short(draft.tray().scans, real, start + at)
+    } else {
+      draft.tray().scans == saved
+    }
+
+    prove pass[..at] + [scan] == pass[..at + 1]
+    prove if start <= saved.size { is_possible(saved, pass[..at + 1], saved.size - start) }
+    _ = handle(:envelope(scan), edit mode, edit draft)
+  }
+}
+
+spec fn is_right_or_short(list: [Scan], real: [Barcode], count: Int) -> Bool {
+  list.size < count or (list.size == count and is_pass(list, real, 0))
+}
+
 // An operator who backs up as advised, and gets clean reads, is lined up at the last saved
 // envelope.
 pub fn advised_refeed_lines_up(
