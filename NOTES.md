@@ -2,10 +2,11 @@
 
 ## Open questions
 - **How much overlap is enough?** No scan can tell a rescan from a true duplicate that sits where
-  the rescan would. We take two barcodes that match in place as enough, if no other overlap matches
-  even one. So a refeed that shares no readable envelope with the saved list, but has true
-  duplicates of two of its last envelopes in just the same places, is taken for a rescan. The tray's
-  count is then off, and it won't close against a true hand count.
+  the rescan would. We take two barcodes that match in place as enough, if no longer overlap fits
+  and no shorter one has a match. So a refeed that shares no readable envelope with the saved list,
+  but has true duplicates of two of its last envelopes in just the same places, is taken for a
+  rescan. The list is then short, and won't close against a true hand count. The alternative is to
+  ask for more matches, which makes that rarer and each refeed longer.
 - **Does a scan that was never counted still count as "seen"?** We say yes. A barcode from a refeed
   that couldn't be lined up, or from before a tray was restarted, still flags that barcode in other
   trays. Staff may get a flag for an envelope that only moved.

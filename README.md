@@ -49,11 +49,11 @@ up first, with `stty`'s `raw -echo` and the scanner's speed. Each line is a barc
 `NOREAD` for an unreadable envelope. **After a jam, send the line `JAM`** (a card with that barcode
 will do) or start `scan` again, and only then feed the handful.
 
-A refeed is accepted when one overlap has at least two barcodes that match in place and none that
-conflict, and no other overlap without a conflict has even one match. That's judged once the refeed
-has passed the end of every such overlap. Otherwise `scan` prints `UNSURE`, names an envelope to
-back up to, and counts nothing until the next `JAM`. NOTES.md has the one case that can fool this
-rule, which the hand count then catches.
+A refeed is accepted when the longest overlap in which no barcodes conflict has at least two that
+match in place, and no shorter overlap without a conflict has even one match. That's judged once the
+refeed has passed the end of that overlap. Otherwise `scan` prints `UNSURE`, names an envelope to
+back up to, and counts nothing until the next `JAM`. NOTES.md says how true duplicates can fool this
+rule. The list is then short of the hand count.
 
 The envelope that `scan` names is usually the third from the end. It's further back when unreadable
 envelopes or duplicates could make that refeed ambiguous, and if no envelope will do, `scan` says to
@@ -66,7 +66,7 @@ envelopes.
 
 ## What's proved
 
-**Counted once.** The second and third points suppose that the envelopes keep their order, each pass
+**Counted once.** All but the first point suppose that the envelopes keep their order, each pass
 scans every one that it goes over, an empty tray is fed from its first envelope, and a barcode is
 read correctly or not at all.
 
@@ -78,6 +78,8 @@ read correctly or not at all.
   the recorder is counting it ends at the last envelope fed. The exception is a tray with two pairs
   of true duplicates that are equally far apart. Even there, an accepted overlap is the true one if
   any refed envelope was read both times.
+- Whatever the duplicates, a refeed leaves a list that was right either right or too short, and
+  never too long.
 - An operator who backs up to the advised envelope, and gets clean reads, is lined up at the last
   saved envelope, whatever is on the unreadable ones. So is one who backs up further, unless two of
   the envelopes that are fed again have the same barcode.

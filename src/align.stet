@@ -77,6 +77,9 @@ pub fn Refeed.verdict(self) -> Verdict {
 
   best = found else return :unsure(:no_match, 0)
   if count_matches(@saved, @fed, best) < min_matches { return :unsure(:too_few_matches, best) }
+
+  // Failed reads could hide every match of the true overlap, and a shorter one would count twice.
+  if best < @longest { return :unsure(:several_overlaps, @longest) }
   :aligned(best)
 }
 

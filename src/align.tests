@@ -77,7 +77,8 @@ fn all_lists(size: Int) -> List<List<Scan>> {
   all_lists(size - 1).flat_map(list => scans_of("A B C ?").map(scan => list + [scan]))
 }
 
-// Tries each place where the refeed could have begun. Returns none while one is unfinished.
+// Tries each place where the refeed could have begun, and returns each overlap that fits with its
+// matches, longest first. Returns none while one is unfinished.
 fn plain_overlaps(saved: [Scan], fed: [Scan]) -> List<(Int, Int)>? {
   var overlaps = List<(Int, Int)>()
   for start in 0..saved.size {
@@ -90,7 +91,7 @@ fn plain_overlaps(saved: [Scan], fed: [Scan]) -> List<(Int, Int)>? {
 
     if conflicts > 0 { continue }
     if start + fed.size < saved.size { return none }
-    if matches > 0 { overlaps.push((saved.size - start, matches)) }
+    overlaps.push((saved.size - start, matches))
   }
 
   overlaps
@@ -103,12 +104,16 @@ test "every small case agrees with a plain search" {
       var refeed = Refeed.new(saved)
       for scan in fed { refeed.add(scan) }
       verdict = refeed.verdict()
-      match plain_overlaps(saved, fed) {
-        none => expect verdict == :undecided
-        some([]) => expect verdict is :unsure(:no_match, _)
-        some([(_, 1)]) => expect verdict is :unsure(:too_few_matches, _)
-        some([(overlap, _)]) => expect verdict is :aligned(found) and found == overlap
-        some(_) => expect verdict is :unsure(:several_overlaps, _)
+      overlaps = plain_overlaps(saved, fed) else {
+        expect verdict == :undecided
+        continue
+      }
+
+      match overlaps.filter(((_, matches)) => matches > 0) {
+        [] => expect verdict is :unsure(:no_match, _)
+        [(_, 1)] => expect verdict is :unsure(:too_few_matches, _)
+        [only] if only == overlaps[0] => expect verdict is :aligned(found) and found == only.0
+        else => expect verdict is :unsure(:several_overlaps, _)
       }
     }
   }

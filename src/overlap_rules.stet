@@ -31,14 +31,14 @@ pub spec fn has_two_matches(saved: [Scan], fed: [Scan], overlap: Int) -> Bool {
   }
 }
 
-// This overlap has two matches. Any other that's possible has been fed in full, and has none.
+// This overlap has two matches. Any other that's possible is shorter, and has none.
 pub spec fn is_certain(saved: [Scan], fed: [Scan], overlap: Int) -> Bool {
   overlap <= fed.size
     and is_possible(saved, fed, overlap)
     and has_two_matches(saved, fed, overlap)
     and every other in 0..saved.size + 1 {
       if other != overlap and is_possible(saved, fed, other) {
-        other <= fed.size and not has_match(saved, fed, other)
+        other < overlap and not has_match(saved, fed, other)
       }
     }
 }
