@@ -98,6 +98,13 @@ test "one matching barcode isn't enough, and the overlap that's then advised is"
   })
 }
 
+test "a refeed that couldn't be read is followed by a request for a longer one" with scenarios {
+  with_intake(() => {
+    shown = feed("T1", "A B C D E F G H JAM ? ? ? ? ? I").stdout
+    expect shown.contains("not counting: back up to envelope 3 (C) or earlier")
+  })
+}
+
 test "a refeed or a line that stops early isn't counted" with scenarios {
   with_intake(() => {
     _ = feed("T1", "A B C D")
