@@ -4,7 +4,8 @@
 // *fits* if no envelope then has two different barcodes, and an envelope *matches* if its barcode
 // was read both times.
 import ./overlap_rules {
-  has_code_from, has_match, is_certain, is_good_advice, is_possible, has_two_matches, is_match,
+  has_code_from, has_match, is_certain, is_good_advice, is_longest, is_possible, has_two_matches,
+  is_match,
 }
 import ./scans { Scan }
 
@@ -54,6 +55,8 @@ pub fn Refeed.verdict(self) -> Verdict {
 
   claim (result is :undecided)
     == any overlap in @fed.size + 1..@saved.size + 1 { is_possible(@saved, @fed, overlap) }
+
+  claim if result is :unsure(_, reach) { is_longest(@saved, @fed, reach) }
 
   if @fed.size < @longest { return :undecided }
 

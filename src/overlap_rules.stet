@@ -13,6 +13,11 @@ pub spec fn is_possible(saved: [Scan], fed: [Scan], overlap: Int) -> Bool {
   }
 }
 
+pub spec fn is_longest(saved: [Scan], fed: [Scan], overlap: Int) -> Bool {
+  is_possible(saved, fed, overlap)
+    and every other in overlap + 1..saved.size + 1 { not is_possible(saved, fed, other) }
+}
+
 // With this overlap, the refeed's envelope `i` gave the same barcode on both passes.
 pub spec fn is_match(saved: [Scan], fed: [Scan], overlap: Int, i: Int) -> Bool {
   0 <= i < overlap <= saved.size

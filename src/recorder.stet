@@ -1,6 +1,6 @@
 // Decides what each scan does to a tray: counts it, holds it, or ends a refeed.
 import ./align { Doubt, Refeed }
-import ./overlap_rules { is_certain, is_possible }
+import ./overlap_rules { is_certain, is_longest, is_possible }
 import ./scans { Scan }
 import ./trays { Event }
 
@@ -48,6 +48,11 @@ pub fn Mode.step(edit self, scan: Scan) -> Event {
     every overlap in was.fed.size + 2..was.saved.size + 1 {
       if is_possible(was.saved, was.fed + [scan], overlap) { self is :aligning(_) }
     }
+  }
+
+  // One that gives up asks for more than the operator can have backed up by.
+  claim if old self is :aligning(was) and self is :unsure(_, reach) {
+    is_longest(was.saved, was.fed + [scan], reach)
   }
 
   match edit self {
