@@ -73,7 +73,7 @@ read correctly or not at all.
 - `scan` accepts a refeed only under the rule above, judged against the list that the tray has at
   that moment, and holds its scans uncounted until then. A refeed that meets the rule when it's
   judged is always accepted. That adds just the envelopes after the overlap, and changes no barcode
-  that was saved.
+  that was saved. If it's judged unsure, the recorder wants more than the longest overlap that fits.
 - However often it jams, the list is the start of the real tray, with each envelope once, and while
   the recorder is counting it ends at the last envelope fed. The exception is a tray with two pairs
   of true duplicates that are equally far apart. Even there, an accepted overlap is the true one if

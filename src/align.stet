@@ -17,7 +17,7 @@ pub type Doubt =
   | too_few_matches
   | several_overlaps  // Duplicates make more than one fit.
 
-// `reach` is the longest overlap that fits and has a match, which the next try has to exceed.
+// `reach` is the longest overlap that fits, which the next try has to exceed.
 pub type Verdict = undecided | aligned(overlap: Size) | unsure(doubt: Doubt, reach: Size)
 
 // `longest` is the longest overlap that fits the scans so far. An overlap of 0 always fits.
@@ -73,13 +73,13 @@ pub fn Refeed.verdict(self) -> Verdict {
     }
 
     if fits(@saved, @fed, overlap) and count_matches(@saved, @fed, overlap) > 0 {
-      if found is some(longer) { return :unsure(:several_overlaps, longer) }
+      if found is not none { return :unsure(:several_overlaps, @longest) }
       found = overlap
     }
   }
 
-  best = found else return :unsure(:no_match, 0)
-  if count_matches(@saved, @fed, best) < min_matches { return :unsure(:too_few_matches, best) }
+  best = found else return :unsure(:no_match, @longest)
+  if count_matches(@saved, @fed, best) < min_matches { return :unsure(:too_few_matches, @longest) }
 
   // Failed reads could hide every match of the true overlap, and a shorter one would count twice.
   if best < @longest { return :unsure(:several_overlaps, @longest) }

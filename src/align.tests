@@ -29,7 +29,7 @@ test "a code may be unreadable on either pass, or on both" {
 test "a refeed with too little in common is refused" {
   expect judge_words("A B C", "D") == :unsure(:no_match, 0)
   expect judge_words("A B C", "C D") == :unsure(:too_few_matches, 1)
-  expect judge_words("A B ? ?", "? ? E F") == :unsure(:no_match, 0)
+  expect judge_words("A B ? ?", "? ? E F") == :unsure(:no_match, 4)
   expect judge_words("A B C D", "B D C") == :unsure(:no_match, 0)
 }
 
