@@ -75,6 +75,15 @@ def removed_lock():
     assert run("list", "records", "T3").stdout == "1 C1\n2 C2\n3 C3\n4 C4\n"
 
 
+def device_on_standard_input():
+    _scanner, port = os.openpty()
+    start("T4", os.ttyname(port))
+    second = subprocess.Popen([PROGRAM, "scan", "records", "T5"], stdin=port,
+                              stdout=subprocess.PIPE, stderr=subprocess.STDOUT, text=True)
+    started.append(second)
+    assert second.stdout.readline() == "intake: that scanner is in use\n"
+
+
 def give_up(*_):
     raise SystemExit("timed out")
 
@@ -86,6 +95,7 @@ try:
     serial_port_with_a_crash()
     named_pipe()
     removed_lock()
+    device_on_standard_input()
 finally:
     for process in started:
         process.kill()
