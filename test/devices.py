@@ -1,5 +1,6 @@
 #!/usr/bin/env python3
 # Runs the built program on a real terminal device and a named pipe, with real signals and locks.
+import itertools
 import os
 import shutil
 import signal
@@ -14,10 +15,18 @@ def run(*words, fed=""):
     return subprocess.run([PROGRAM, *words], input=fed, capture_output=True, text=True, timeout=30)
 
 
-def start(tray, device):
-    words = [PROGRAM, "scan", "records", tray, "--scanner", device]
-    recorder = subprocess.Popen(words, stdout=subprocess.PIPE, stderr=subprocess.STDOUT, text=True)
+def launch(tray, device, is_stdin):
+    words = [PROGRAM, "scan", "records", tray] + ([] if is_stdin else ["--scanner", device])
+    stdin = os.open(device, os.O_RDONLY | os.O_NOCTTY) if is_stdin else None
+    recorder = subprocess.Popen(
+        words, stdin=stdin, stdout=subprocess.PIPE, stderr=subprocess.STDOUT, text=True
+    )
     started.append(recorder)
+    return recorder
+
+
+def start(tray, device, is_stdin=False):
+    recorder = launch(tray, device, is_stdin)
     wait_for(recorder, "feed")
     return recorder
 
@@ -75,13 +84,21 @@ def removed_lock():
     assert run("list", "records", "T3").stdout == "1 C1\n2 C2\n3 C3\n4 C4\n"
 
 
-def device_on_standard_input():
+# However two recorders reach a device, the second is refused until the first has ended.
+def one_recorder_for_each_device():
     _scanner, port = os.openpty()
-    start("T4", os.ttyname(port))
-    second = subprocess.Popen([PROGRAM, "scan", "records", "T5"], stdin=port,
-                              stdout=subprocess.PIPE, stderr=subprocess.STDOUT, text=True)
-    started.append(second)
-    assert second.stdout.readline() == "intake: that scanner is in use\n"
+    os.mkfifo("shared-belt")
+    _writer = os.open("shared-belt", os.O_RDWR)
+    for device, link in [(os.ttyname(port), "port-link"), ("shared-belt", "belt-link")]:
+        os.symlink(device, link)
+        routes = [(device, False), (link, False), (device, True)]
+        for first, second in itertools.product(routes, routes):
+            recorder = start("T4", *first)
+            rival = launch("T5", *second)
+            assert rival.stdout.readline() == "intake: that scanner is in use\n", (first, second)
+            assert rival.wait() == 1
+            recorder.kill()
+            recorder.wait()
 
 
 def give_up(*_):
@@ -95,7 +112,7 @@ try:
     serial_port_with_a_crash()
     named_pipe()
     removed_lock()
-    device_on_standard_input()
+    one_recorder_for_each_device()
 finally:
     for process in started:
         process.kill()
