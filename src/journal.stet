@@ -1,7 +1,6 @@
 // The intake folder on disk. Every scanner's recorder adds to one journal, taking turns by its
 // flock, and each reads what the others have added before it decides anything.
 import crc
-import file_details
 import io
 import ./ledger { Draft, Ledger, TrayName }
 import ./records { Position, Record }
@@ -115,9 +114,8 @@ pub fn Journal.lock_tray(self, name: TrayName) -> io.Lock { @lock("tray.{name}",
 
 // Two recorders on one device would each get some of its scans. A device has several names in /dev,
 // so the lock is named for its inode.
-pub fn Journal.lock_scanner(self, scanner: io.File) -> io.Lock {
-  identity = file_details.metadata_of(scanner)
-  @lock("scanner.{identity.device}.{identity.inode}", :scanner_busy)
+pub fn Journal.lock_scanner(self, scanner: io.Stat) -> io.Lock {
+  @lock("scanner.{scanner.device}.{scanner.inode}", :scanner_busy)
 }
 
 // The system releases the lock however the process ends. It's on a folder so that different users

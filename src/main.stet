@@ -42,10 +42,16 @@ data Miscount { message: Text }
 fn scan(folder: Path, name: TrayName, options: ScanOptions) -> u8 {
   var intake = Journal.open(folder)
   _tray_lock = intake.lock_tray(name)
-  device = options.scanner else return scan_until_signal(edit intake, name, io.stdin())
-  file = io.open(device.path())
-  _scanner_lock = intake.lock_scanner(file)
-  scan_until_signal(edit intake, name, file.into_reader())
+  if options.scanner is some(device) {
+    file = io.open(device.path())
+    _scanner_lock = intake.lock_scanner(file.stat())
+    scan_until_signal(edit intake, name, file.into_reader())
+  } else if io.stat("/dev/stdin") is some(input) and input.kind is not :file {
+    _scanner_lock = intake.lock_scanner(input)
+    scan_until_signal(edit intake, name, io.stdin())
+  } else {
+    scan_until_signal(edit intake, name, io.stdin())
+  }
 }
 
 // A device has no end, so Ctrl-C is the usual way to finish a tray.
