@@ -57,6 +57,12 @@ test "any flipped bit before the last line's end is damage" {
   }
 }
 
+test "a damaged line ending doesn't reopen a closed tray" {
+  var contents = copy sample().bytes
+  contents[contents.size - 1] ^= 1
+  expect replayed(contents) fails Damaged { line: 4 }
+}
+
 test "a missing line, or an event that the rules refuse, is damage" {
   whole = sample()
   lines = whole.lines()
