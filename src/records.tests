@@ -48,12 +48,19 @@ test "zeros are a torn write in the last line, and damage in any other" {
   expect replayed(contents) fails Damaged { line: 2 }
 }
 
-test "any flipped bit before the last line's end is damage" {
+test "any changed byte is damage, unless it's a zero in the last line" {
   whole = sample()
-  for at in 0..whole.size - 1 {
+  last_line = whole.size - whole.lines()[3].size - 1
+  byte = u8(each(0..256))
+  for at in 0..whole.size {
+    if whole[at] == byte { continue }
     var contents = copy whole.bytes
-    contents[at] ^= 1
-    expect replayed(contents) fails Damaged { .. }
+    contents[at] = byte
+    if byte == 0 and at >= last_line {
+      expect replayed(contents) == replayed(whole.bytes[..last_line])
+    } else {
+      expect replayed(contents) fails Damaged { .. }
+    }
   }
 }
 
