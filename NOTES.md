@@ -46,5 +46,5 @@
   run does change it, `scan` stops at its next line with exit code 2, and records nothing more.
 - Ctrl-C, SIGTERM or SIGHUP saves the scans that have been read, prints the tally, and ends `scan`
   by that signal.
-- A last journal line that a crash left unfinished is dropped, with a message, at the next change.
-  Any other damage stops every command that reads the journal, with the line's number.
+- A last journal line that's cut short, or has zeros in it, is dropped with a message at the next
+  change. Any other damage stops every command that reads the journal, with the line's number.

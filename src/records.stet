@@ -59,6 +59,8 @@ pub fn Position.replay(edit self, rest: [u8], edit ledger: Ledger, own_tray: Tra
     @pass(unread[..size + 1])
     unread = unread[size + 1..]
   }
+
+  if @has_damaged_ending(unread) { fail Damaged { line: @lines + 1 } }
 }
 
 // A kill can cut a line short, and a power cut can leave zeros in it. Each line is synced before
@@ -66,6 +68,20 @@ pub fn Position.replay(edit self, rest: [u8], edit ledger: Ledger, own_tray: Tra
 fn is_unfinished(unread: [u8]) -> Bool {
   end = unread.find('\n') else return true
   end == unread.size - 1 and unread.has(0)
+}
+
+// A whole record that's followed by anything but zeros wasn't cut short by a crash.
+fn Position.has_damaged_ending(self, unfinished: [u8]) -> Bool {
+  (seal, some(_)) = unfinished.cut(' ') else return false
+  end = unfinished.find_last_where(byte => byte != 0) else panic("it has a space")
+  sealed = seal.parse_digits(16) else return false
+  var checksum = @checksum
+  for at in seal.size + 1..end {
+    checksum = crc.crc32c(checksum, unfinished[at..at + 1])
+    if checksum == sealed and @parse(unfinished[..at + 1]) is not none { return true }
+  }
+
+  false
 }
 
 fn Position.parse(self, line: [u8]) -> Record? {
