@@ -242,6 +242,14 @@ test "whatever fails, a command happens completely or not at all" with scenarios
   })
 }
 
+test "a close that's repeated after a failed sync survives a power cut" with scenarios {
+  faults = "error(Disk.sync_yielding, 3, failed(other)), error(Disk.size, 2, failed(other)), late_power_loss(after_failed_sync, 1)"
+  with_intake(() => {
+    _ = feed("T1", "A B ? D")
+    check_all_or_nothing("close d T1 4", reads: ["status d", "list d T1"], replay: faults)
+  })
+}
+
 test "what was shown as counted survives, and a refeed then finishes the tray" with scenarios {
   with_intake(() => {
     _ = feed("T1", "A B C")
