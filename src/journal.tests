@@ -54,6 +54,23 @@ test "a run stops if an older journal is put back under it" {
   expect journal.count("T1", "B") fails Trouble.rewritten
 }
 
+test "whatever else fails with a sync, what's saved afterward survives a power cut" {
+  create("d")
+  var first = Journal.open("d"), second = Journal.open("d")
+  if each(false, true) { second.count("T2", "A") }
+
+  // The line is long enough to begin a new block, which a failed sync loses for good.
+  Disk.syncs_before_failure = each(0..4)
+  Disk.failing_calls = [each(0..80)]
+  first.count("T1", "B".repeat(5000)) catch _ {}
+  Disk.syncs_before_failure = none
+  Disk.failing_calls = []
+
+  second.count("T2", "C")
+  Disk.restart(0)
+  expect Journal.open("d").ledger == second.ledger
+}
+
 type Changes = List<(Bool, List<Event>)> where it.size <= 8
 
 test "reopening gives the ledger that the drafts left, whatever they refused" (changes: Changes) {
