@@ -48,3 +48,6 @@
   by that signal.
 - A last journal line that's cut short, or has zeros in it, is dropped with a message at the next
   change. Any other damage stops every command that reads the journal, with the line's number.
+- A sync that fails or is killed leaves a file named `syncing.N` in the folder. The next change then
+  replaces the journal with a fresh copy, and needs room for it. So whoever makes changes has to be
+  able to write the folder, as well as the journal.

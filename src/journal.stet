@@ -69,7 +69,7 @@ pub fn Journal.change<E>(edit self, name: TrayName, decide: fn(edit Draft) fails
       and io.Appender.add.calls.size == if finished.events.is_empty() { 0 } else { 1 }
   }
 
-  var log = io.open_appender(journal_path(@folder), @bookmark.take())
+  var log = take_turn(@folder, @bookmark.take())
   if log.change is not :same { @catch_up(edit log) }
 
   var draft = Draft.new(replace(edit @ledger, Ledger.new()), name)
@@ -82,8 +82,37 @@ pub fn Journal.change<E>(edit self, name: TrayName, decide: fn(edit Draft) fails
     log.add(@position.write(Record { at: Clock.now(), tray: name, events }))
   }
 
-  log.sync()
+  sync(@folder, edit log)
   @bookmark = log.into_bookmark()
+}
+
+// What a failed sync leaves in the file still reads back, but no later sync saves it. So a marker
+// stays behind unless the sync succeeds, and the next turn then writes the file afresh. A power cut
+// may lose the marker, but it also clears away those bytes.
+fn sync(folder: Path, edit log: io.Appender) {
+  claim before io.remove(_, _) { io.Appender.sync returned _ }
+
+  marker = sync_marker(folder, log)
+  _ = io.open_to_write(marker, durable: false)
+  log.sync()
+  io.remove(marker, durable: false)
+}
+
+// It's named for the inode, so that it says nothing about the file that replaces this one.
+fn sync_marker(folder: Path, log: io.Appender) -> Path {
+  "{folder}/syncing.{log.file.stat().inode}"
+}
+
+fn take_turn(folder: Path, take bookmark: io.Bookmark?) -> io.Appender {
+  claim io.Appender.add never called
+
+  loop {
+    log = io.open_appender(journal_path(folder), bookmark.take())
+    marker = sync_marker(folder, log)
+    if not io.exists(marker) { return log }
+    io.save(journal_path(folder), log.file.read_all())
+    io.remove(marker, durable: false)
+  }
 }
 
 fn Journal.catch_up(edit self, edit log: io.Appender) {
@@ -106,7 +135,7 @@ fn Journal.catch_up(edit self, edit log: io.Appender) {
 
   // A run that was killed may have left a line unsynced. If ours reached the disk and that one
   // didn't, the journal would look damaged.
-  log.sync()
+  sync(@folder, edit log)
 }
 
 // Keeps other runs from changing this tray until the result is dropped.

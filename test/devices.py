@@ -101,6 +101,20 @@ def one_recorder_for_each_device():
             recorder.wait()
 
 
+# Another run died in a sync, so the next one replaces the file under this recorder.
+def unfinished_sync():
+    scanner, port = os.openpty()
+    recorder = start("T6", os.ttyname(port))
+    inode = os.stat("records/journal").st_ino
+    open(f"records/syncing.{inode}", "w").close()
+    assert run("scan", "records", "T7", fed="D1\n").returncode == 0
+    assert os.stat("records/journal").st_ino != inode
+    os.write(scanner, b"D1\n")
+    wait_for(recorder, "counted 1 D1 DUPLICATE: seen in tray T7")
+    assert run("list", "records", "T6").stdout == "1 D1\n"
+    assert sorted(os.listdir("records")) == ["journal", "locks"]
+
+
 def give_up(*_):
     raise SystemExit("timed out")
 
@@ -113,6 +127,7 @@ try:
     named_pipe()
     removed_lock()
     one_recorder_for_each_device()
+    unfinished_sync()
 finally:
     for process in started:
         process.kill()
