@@ -105,6 +105,20 @@ test "a refeed that couldn't be read is followed by a request for a longer one" 
   })
 }
 
+// Resumes T1 with these scans still waiting in the device, and does just as the recorder says.
+fn resume_as_told(waiting: Str, refeed: Str) {
+  is_told_to_jam = feed("T1", "").stdout.contains("send JAM")
+  _ = feed("T1", if is_told_to_jam { "{waiting} JAM {refeed}" } else { "{waiting} {refeed}" })
+}
+
+test "a scan that was left waiting by a crash isn't taken for part of the refeed" with scenarios {
+  with_intake(() => {
+    _ = feed("T1", "A ? C D E")
+    resume_as_told("F", "C D E F")
+    expect run_command("list d T1").stdout == "1 A\n2 ?\n3 C\n4 D\n5 E\n6 F\n"
+  })
+}
+
 test "a refeed or a line that stops early isn't counted" with scenarios {
   with_intake(() => {
     _ = feed("T1", "A B C D")
