@@ -119,6 +119,17 @@ test "a scan that was left waiting by a crash isn't taken for part of the refeed
   })
 }
 
+test "whatever was left waiting, an operator who does as told gets the real tray" with scenarios {
+  saved = "A {each("B", "?")} {each("C", "?")} D E F"
+  waiting = each("", "G", "?", "G H", "? H", "D", "D E", "D E F G")
+  with_intake(() => {
+    expect feed("T1", "{saved} JAM").stdout.contains("back up to envelope 4 (D)")
+    resume_as_told(waiting, "D E F G H")
+    listed = run_command("list d T1").stdout
+    expect listed.lines().map(line => line[2..]).join(" ") == "{saved} G H"
+  })
+}
+
 test "a refeed or a line that stops early isn't counted" with scenarios {
   with_intake(() => {
     _ = feed("T1", "A B C D")
