@@ -27,7 +27,7 @@
 4. A tray closes only when its readable and unreadable envelopes add up to the hand count.
 5. A closed tray's list never changes.
 6. What `scan` has shown as counted, or `close` as closed, survives a crash or a power cut.
-7. An operator who backs up to the advised envelope, and gets clean reads, is lined up.
+7. An operator who backs up to the advised envelope, sends `JAM` and gets clean reads is lined up.
 
 ## Other rules
 - A line ends with CR, LF or both. Blank lines and the spaces around a barcode are ignored.

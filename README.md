@@ -10,12 +10,14 @@ against a hand count, and its duplicates are flagged for staff.
     stet build -o tmp/intake
     cd tmp
     ./intake init records
-    printf '%s\n' A1 A2 NOREAD A4 | ./intake scan records T1
-    printf '%s\n' A2 A3 A4 A5 A1  | ./intake scan records T1
+    printf '%s\n' A1 A2 NOREAD A4    | ./intake scan records T1
+    printf '%s\n' JAM A2 A3 A4 A5 A1 | ./intake scan records T1
     ./intake close records T1 6
 
 The second scan resumes the tray. It and the close print:
 
+    tray T1 has 4 envelopes saved: back up to envelope 1 (A1) or earlier, and feed again
+    send JAM before you feed, in case older scans are still waiting
     tray T1 has 4 envelopes saved: back up to envelope 1 (A1) or earlier, and feed again
     held A2
     held A3
@@ -47,7 +49,8 @@ wrong command line or trouble with the files.
 `scan` reads standard input, or the serial port or named pipe given by `--scanner PATH`. Set a port
 up first, with `stty`'s `raw -echo` and the scanner's speed. Each line is a barcode, or `?` or
 `NOREAD` for an unreadable envelope. **After a jam, send the line `JAM`** (a card with that barcode
-will do) or start `scan` again, and only then feed the handful.
+will do), and only then feed the handful. After a crash, start `scan` again and do the same, since a
+port or a pipe may still hold older scans.
 
 A refeed is accepted when the longest overlap in which no barcodes conflict has at least two that
 match in place, and no shorter overlap without a conflict has even one match. That's judged once the
@@ -67,8 +70,8 @@ envelopes.
 ## What's proved
 
 **Counted once.** All but the first point suppose that the envelopes keep their order, each pass
-scans every one that it goes over, an empty tray is fed from its first envelope, and a barcode is
-read correctly or not at all.
+begins at a `JAM` or the start of `scan` and scans just once every one that it goes over, an empty
+tray is fed from its first envelope, and a barcode is read correctly or not at all.
 
 - `scan` accepts a refeed only under the rule above, judged against the list that the tray has at
   that moment, and holds its scans uncounted until then. A refeed that meets the rule when it's

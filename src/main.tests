@@ -36,6 +36,7 @@ test "a refed stack is counted once" with scenarios {
     expect feed("T1", "B C D E") == CommandResult {
       stdout: """
         tray T1 has 4 envelopes saved: back up to envelope 1 (A) or earlier, and feed again
+        send JAM before you feed, in case older scans are still waiting
         held B
         held C
         lined up: the refeed began at envelope 2

@@ -118,6 +118,8 @@ pub fn instructions(name: TrayName, tray: Tray) -> Text {
   "tray {name} has {envelopes(tray)} saved: {advice(tray, 0, "")}\n"
 }
 
+pub const jam_reminder = "send JAM before you feed, in case older scans are still waiting\n"
+
 // `signal` is what the operator has to do between backing up and feeding.
 fn advice(tray: Tray, reach: Size, signal: Str) -> Text {
   at = align.suggest_start(tray.scans, reach)
