@@ -69,7 +69,7 @@ envelopes.
 
 ## What's proved
 
-**Counted once.** All but the first point suppose that the envelopes keep their order, each pass
+**Counted once.** The last three points suppose that the envelopes keep their order, each pass
 begins at a `JAM` or the start of `scan` and scans just once every one that it goes over, an empty
 tray is fed from its first envelope, and a barcode is read correctly or not at all.
 
@@ -77,6 +77,7 @@ tray is fed from its first envelope, and a barcode is read correctly or not at a
   that moment, and holds its scans uncounted until then. A refeed that meets the rule when it's
   judged is always accepted. That adds just the envelopes after the overlap, and changes no barcode
   that was saved. If it's judged unsure, the recorder wants more than the longest overlap that fits.
+- `scan` treats its start as a jam, before it reads anything.
 - However often it jams, the list is the start of the real tray, with each envelope once, and while
   the recorder is counting it ends at the last envelope fed. The exception is a tray with two pairs
   of true duplicates that are equally far apart. Even there, an accepted overlap is the true one if

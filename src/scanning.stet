@@ -13,6 +13,9 @@ import ./trays { Refusal }
 
 // Returns whether everything that was fed since the last jam was accounted for.
 pub fn record(edit journal: Journal, name: TrayName, edit scanner: io.Reader) -> Bool {
+  // Every start counts as a jam, so a resumed tray's refeed isn't counted as new.
+  claim before next_chunk(_) { change_and_show(messages: [:jam]) returned _ }
+
   // An overlap is certain for the list that the tray has when it's recorded.
   claim before Draft.record(draft, event) {
     if event is :aligned(overlap, fed) { is_certain(draft.tray().scans, fed, overlap) }
