@@ -31,6 +31,23 @@ test "what's written replays" {
     and tray.is_closed()
 }
 
+test "a real journal, with each kind of event, replays" {
+  ledger = replayed("""
+    intake journal 1
+    eb6b80b8 \{"at":"2027-01-07T21:27:43.814612Z","tray":"T1","events":[\{"counted":\{"code":"X"}}]}
+    acd69a5f \{"at":"2027-01-07T21:27:43.815759Z","tray":"T1","events":["restarted"]}
+    38cf4365 \{"at":"2027-01-07T21:27:43.817117Z","tray":"T2","events":[\{"counted":\{"code":"A"}},\{"counted":"unreadable"}]}
+    c8f518c7 \{"at":"2027-01-07T21:27:43.818498Z","tray":"T1","events":[\{"counted":\{"code":"A"}},\{"counted":\{"code":"B"}}]}
+    272a4b18 \{"at":"2027-01-07T21:27:43.820157Z","tray":"T1","events":[\{"held":\{"code":"A"}},\{"aligned":[2,[\{"code":"A"},\{"code":"B"}]]}]}
+    507cce11 \{"at":"2027-01-07T21:27:43.821057Z","tray":"T1","events":[\{"closed":2}]}
+
+    """)
+
+  expect ledger.tray("T1").scans == scans_of("A B") and ledger.tray("T1").hand_count == 2
+  expect ledger.tray("T2").scans == scans_of("A ?") and not ledger.tray("T2").is_closed()
+  expect ledger.other_trays("T2", "X") == ["T1"]
+}
+
 test "a journal that's cut anywhere replays up to its last whole line" {
   whole = sample()
   for size in header.size..=whole.size {
