@@ -64,8 +64,9 @@ restart the tray. That's only advice, and any refeed that meets the rule is acce
 
 The records are one text file, FOLDER/journal, with a checksum on each line. Scans are synced to it
 before they're shown. Several scanners can share it, and each holds a lock on its tray and its
-device. Every command reads all of it, which takes about a second and 200 MB for a million
-envelopes.
+device. Every command reads all of it, which takes up to about two seconds and 260 MB for a million
+envelopes. A long run of unreadable or identical envelopes is slow to line up, and the other
+scanners wait meanwhile: a few seconds for a run of 40,000.
 
 ## What's proved
 
