@@ -33,7 +33,7 @@ fn barcode_of(envelope: Int) -> Barcode {
 
 // Each pass misses a fifth of the codes, and stops at random. The operator backs up by a random
 // amount, or sometimes skips ahead, and restarts the tray if it has too little to line up with.
-test "however often it jams, the list is the start of the real tray" (seed: u32) {
+fn check_jams(seed: u32) {
   var rng = random.new(seed), tray = Tray.new()
   for _ in 0..40 {
     if align.suggest_start(tray.scans, 0) is none { tray.apply(:restarted) }
@@ -48,5 +48,17 @@ test "however often it jams, the list is the start of the real tray" (seed: u32)
     for at, scan in tray.scans { expect scan is :unreadable or scan == :code(barcode_of(at)) }
   }
 
-  expect tray.scans.size > 20
+  // Backing up at random may never go far enough, but following the advice does.
+  advised = align.suggest_start(tray.scans, 0)
+  if advised is none { tray.apply(:restarted) }
+  real = List.filled_by(tray.scans.size + 21, at => Scan.code(barcode_of(at)))
+  from = advised else 0
+  expect feed(edit tray, real[from..]) is :counting
+  expect tray.scans[from..] == real[from..]
 }
+
+test "however often it jams, the list is the start of the real tray" (seed: u32) {
+  check_jams(seed)
+}
+
+test "a tail that no random handful gets past is lined up by the advice" { check_jams(735535500) }
