@@ -20,12 +20,14 @@
 - **Should a start require `JAM`?** It only asks for one, so that a file of scans needs none. But a
   port or a pipe that something else holds open keeps scans from before the start. If the operator
   skips the `JAM`, one of those can be listed in place of an unreadable envelope, and on an empty
-  tray they're counted. Both show on the screen. The alternative is to hold everything until a `JAM`.
+  tray they're counted. Both show on the screen. The alternative is to hold everything until a
+  `JAM`.
 - **Should staff be able to correct a list?** They can only restart it. If a jam reads the last
   envelope twice, or reads a wrong barcode, no refeed will match, and `scan` keeps asking for one.
 - **Should zeros at the journal's end stop the program?** They don't, since a power cut leaves those
   and the center has to carry on. But a disk that zeroes or cuts off saved lines at the end can look
-  the same, and that could reopen a closed tray. The alternative is for staff to approve each repair.
+  the same, and that could reopen a closed tray. The alternative is for staff to approve each
+  repair.
 
 ## Rules that must always hold
 1. An envelope that's fed again is counted once.
@@ -56,7 +58,8 @@
 - Ctrl-C, SIGTERM or SIGHUP saves the scans that have been read, prints the tally, and ends `scan`
   by that signal. If saving takes over 5 seconds, it ends without them.
 - A `JAM` gives up the refeed before it, so a scan that ends right after one exits with 0.
-- A run that's suspended while it writes the journal holds up all the others until it goes on or ends.
+- A run that's suspended while it writes the journal holds up all the others until it goes on or
+  ends.
 - A last journal line that's cut short, or has zeros in it, is dropped with a message at the next
   change. Any other damage stops every command that reads the journal, with the line's number.
 - A sync that fails or is killed leaves a file named `syncing.N` in the folder. The next change then

@@ -15,7 +15,7 @@ pub const min_matches = 2
 pub type Doubt =
   | no_match  // The refeed began too late, or it's out of order.
   | too_few_matches
-  | several_overlaps  // Duplicates make more than one fit.
+  | several_overlaps  // Duplicates or failed reads make more than one fit.
 
 // `reach` is the longest overlap that fits, which the next try has to exceed.
 pub type Verdict = undecided | aligned(overlap: Size) | unsure(doubt: Doubt, reach: Size)

@@ -28,8 +28,7 @@ pub fn record(edit journal: Journal, name: TrayName, edit scanner: io.Reader) ->
   var mode = Mode.counting, decoder = Decoder.new()
   change_and_show(edit journal, name, [:jam], edit mode)
 
-  // A port or a pipe can keep scans from before this run, and only the operator knows where they
-  // end.
+  // A port or a pipe may hold older scans, and only the operator knows where they end.
   if mode is :aligning(_) { as_cleanup(() => io.write_stdout(report.jam_reminder)) }
 
   // The scans that arrive during one sync share the next, so a slow disk doesn't fall behind.
