@@ -55,18 +55,38 @@ port or a pipe may still hold older scans.
 A refeed is accepted when the longest overlap in which no barcodes conflict has at least two that
 match in place, and no shorter overlap without a conflict has even one match. That's judged once the
 refeed has passed the end of that overlap. Otherwise `scan` prints `UNSURE`, names an envelope to
-back up to, and counts nothing until the next `JAM`. NOTES.md says how true duplicates can fool this
-rule. The list is then short of the hand count.
+back up to, and counts nothing until the next `JAM`. Two matches in place, with no rival, are
+enough.
 
 The envelope that `scan` names is usually the third from the end. It's further back when unreadable
 envelopes or duplicates could make that refeed ambiguous, and if no envelope will do, `scan` says to
-restart the tray. That's only advice, and any refeed that meets the rule is accepted.
+restart the tray. The advice is sure rather than short, so after a run of 20 unreadable envelopes it
+goes back by more than 20. It's only advice, and any refeed that meets the rule is accepted.
+
+A barcode counts as seen in a tray even if it was only held, or was read before a restart. So staff
+may get a flag for an envelope that only moved.
 
 The records are one text file, FOLDER/journal, with a checksum on each line. Scans are synced to it
 before they're shown. Several scanners can share it, and each holds a lock on its tray and its
 device. Every command reads all of it, which takes up to about two seconds and 260 MB for a million
 envelopes. A long run of unreadable or identical envelopes is slow to line up, and the other
 scanners wait meanwhile: a few seconds for a run of 40,000.
+
+## Limits
+
+- No scan can tell a rescan from a true duplicate that sits where the rescan would. A refeed that
+  shares no readable envelope with the saved list, but has true duplicates of two of its last
+  envelopes in just the same places, is taken for a rescan. The list is then short, and won't close
+  against a true hand count.
+- The advice says "or earlier", but backing up as far as a true duplicate of one of the last
+  envelopes can make the refeed ambiguous, as feeding all of `A X B A` does. Nothing is miscounted,
+  and `scan` says what to do next.
+- `restart` is the only way to correct a list. Use it when a double read or a wrong barcode keeps
+  every refeed from matching.
+- A last journal line that's cut short, or has zeros in it, doesn't stop the program, since a power
+  cut leaves those. It's dropped with a message at the next change. So disk damage at the journal's
+  end can pass for a power cut, and could reopen a closed tray. Any other damage stops every command
+  that reads the journal, with the line's number.
 
 ## What's proved
 

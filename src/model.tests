@@ -8,7 +8,7 @@ pub fn Center.new(trays: Size) -> Center {
 }
 
 // Some barcodes are in two trays, and some are twice in one. No two pairs in a tray are equally far
-// apart, since that could mimic a rescan (NOTES.md).
+// apart, since that could mimic a rescan (README.md).
 pub fn printed_on(tray: Int, envelope: Int) -> Text {
   number = if envelope % 7 == 6 { envelope - 1 - envelope / 7 } else { envelope }
   if number % 4 == 1 and number % 3 != tray { "S{number}" } else { "E{tray}-{number}" }

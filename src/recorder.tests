@@ -25,7 +25,7 @@ test "once it's unsure, later scans can't line it up by chance" {
 }
 
 // The real envelopes are numbered from 0, and some are true duplicates of an earlier one. No two
-// pairs are equally far apart, since that could mimic a rescan (NOTES.md).
+// pairs are equally far apart, since that could mimic a rescan (README.md).
 fn barcode_of(envelope: Int) -> Barcode {
   number = if envelope % 7 == 6 { envelope - 1 - envelope / 7 } else { envelope }
   Barcode.of("E{number}") else panic("it's printable")
