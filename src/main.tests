@@ -19,6 +19,11 @@ fn feed(tray: Str, words: Str) -> CommandResult {
   run_command("scan d {tray}", input: lines_of(words))
 }
 
+fn feed_from_port(tray: Str, words: Str) -> CommandResult {
+  write_file("port", lines_of(words))
+  run_command("scan d {tray} --scanner port")
+}
+
 test "a refed stack is counted once" with scenarios {
   with_intake(() => {
     expect feed("T1", "A B ? D") == CommandResult {
@@ -128,6 +133,31 @@ test "whatever was left waiting, an operator who does as told gets the real tray
     resume_as_told(waiting, "D E F G H")
     listed = run_command("list d T1").stdout
     expect listed.lines().map(line => line[2..]).join(" ") == "{saved} G H"
+  })
+}
+
+test "scans that were left waiting aren't counted in an empty tray" with scenarios {
+  with_intake(() => {
+    _ = feed_from_port("T1", "A B A B C D")
+    expect run_command("list d T1").stdout == ""
+  })
+}
+
+test "scans that were left waiting don't spoil a restarted tray" with scenarios {
+  with_intake(() => {
+    _ = feed("T1", "A ?")
+    expect run_command("restart d T1").exit_code == 0
+    _ = feed_from_port("T1", "C D JAM A B C D")
+    expect run_command("close d T1 4")
+      == CommandResult { stdout: "tray T1 is closed: 4 envelopes, 4 readable and 0 unreadable\n" }
+  })
+}
+
+test "a waiting scan doesn't fill in an unreadable envelope if JAM is forgotten" with scenarios {
+  with_intake(() => {
+    _ = feed("T1", "A ? C D E")
+    _ = feed_from_port("T1", "F C D E F")
+    expect run_command("list d T1").stdout == "1 A\n2 ?\n3 C\n4 D\n5 E\n"
   })
 }
 
