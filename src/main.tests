@@ -24,6 +24,10 @@ fn feed_from_port(tray: Str, words: Str) -> CommandResult {
   run_command("scan d {tray} --scanner port")
 }
 
+fn feed_from_terminal(tray: Str, words: Str) -> CommandResult {
+  run_command("scan d {tray}", input: lines_of(words), has_terminal: true)
+}
+
 test "a refed stack is counted once" with scenarios {
   with_intake(() => {
     expect feed("T1", "A B ? D") == CommandResult {
@@ -158,6 +162,35 @@ test "a waiting scan doesn't fill in an unreadable envelope if JAM is forgotten"
     _ = feed("T1", "A ? C D E")
     _ = feed_from_port("T1", "F C D E F")
     expect run_command("list d T1").stdout == "1 A\n2 ?\n3 C\n4 D\n5 E\n"
+  })
+}
+
+// There are few barcodes, so that old scans often match the saved ones, or the ones that follow.
+table Line | word: Str {
+  a        | "A"
+  b        | "B"
+  c        | "C"
+  d        | "D"
+  missed   | "?"
+  garbled  | "é"
+}
+
+fn words_of(lines: [Line]) -> Text { lines.map(line => line.word).join(" ") }
+
+test "whatever a scanner sent before its first JAM, the list is as if it had sent nothing" (
+  saved: List<Line>,
+  waiting: List<Line>,
+  passes: List<List<Line>>,
+  is_terminal: Bool,
+) with scenarios {
+  fed = passes.map(pass => "JAM {words_of(pass)}").join(" ")
+  with_intake(() => {
+    for tray in ["T1", "T2"] { _ = feed(tray, words_of(saved)) }
+    for (tray, sent) in [("T1", "{words_of(waiting)} {fed}"), ("T2", fed)] {
+      _ = if is_terminal { feed_from_terminal(tray, sent) } else { feed_from_port(tray, sent) }
+    }
+
+    expect run_command("list d T1").stdout == run_command("list d T2").stdout
   })
 }
 
