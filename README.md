@@ -43,14 +43,19 @@ The second scan resumes the tray. It and the close print:
 | `duplicates FOLDER` | Prints the duplicates in all the trays |
 | `status FOLDER` | Prints each tray's counts |
 
-The exit code is 1 if a request was refused or a scan ended without being lined up, and 2 for a
-wrong command line or trouble with the files.
+The exit code is 1 if a request was refused or a scan ended without being lined up or with scans
+held and no `JAM`. It's 2 for a wrong command line or trouble with the files.
 
 `scan` reads standard input, or the serial port or named pipe given by `--scanner PATH`. Set a port
 up first, with `stty`'s `raw -echo` and the scanner's speed. Each line is a barcode, or `?` or
 `NOREAD` for an unreadable envelope. **After a jam, send the line `JAM`** (a card with that barcode
-will do), and only then feed the handful. After a crash, start `scan` again and do the same, since a
-port or a pipe may still hold older scans.
+will do), and only then feed the handful. After a crash, start `scan` again.
+
+**Send `JAM` at every start too, even for an empty tray,** since a port or a pipe may still hold
+older scans. With `--scanner`, whatever kind of file it names, or with a terminal or a serial port on
+standard input, `scan` counts nothing until that first `JAM`. It shows each earlier scan as `held`,
+with its flags, and prints `not counting: send JAM first` after the first of them. They're never
+lined up, and never fill in an unreadable envelope.
 
 A refeed is accepted when the longest overlap in which no barcodes conflict has at least two that
 match in place, and no shorter overlap without a conflict has even one match. That's judged once the
@@ -74,6 +79,11 @@ scanners wait meanwhile: a few seconds for a run of 40,000.
 
 ## Limits
 
+- Any other standard input, such as a pipe or a redirected file, needs no `JAM`, so that scripts
+  work. Older scans that are waiting in it are taken for new ones, and can be counted twice. **So
+  give a live named pipe by `--scanner`,** and not by `<` or through `cat`.
+- A `JAM` that was left waiting looks like the operator's, so the old scans behind it are counted or
+  lined up. Send a new one all the same, and do as `scan` then says.
 - No scan can tell a rescan from a true duplicate that sits where the rescan would. A refeed that
   shares no readable envelope with the saved list, but has true duplicates of two of its last
   envelopes in just the same places, is taken for a rescan. The list is then short, and won't close

@@ -45,19 +45,28 @@ fn scan(folder: Path, name: TrayName, options: ScanOptions) -> u8 {
   if options.scanner is some(device) {
     file = io.open(device.path())
     _scanner_lock = intake.lock_scanner(file.stat())
-    scan_until_signal(edit intake, name, file.into_reader())
-  } else if io.stat("/dev/stdin") is some(input) and input.kind is not :file {
+    return scan_until_signal(edit intake, name, file.into_reader(), needs_jam: true)
+  }
+
+  // A serial port is a terminal too. Any other input is taken for a script's.
+  needs_jam = Terminal.is_terminal(:input)
+  if io.stat("/dev/stdin") is some(input) and input.kind is not :file {
     _scanner_lock = intake.lock_scanner(input)
-    scan_until_signal(edit intake, name, io.stdin())
+    scan_until_signal(edit intake, name, io.stdin(), needs_jam)
   } else {
-    scan_until_signal(edit intake, name, io.stdin())
+    scan_until_signal(edit intake, name, io.stdin(), needs_jam)
   }
 }
 
 // A device has no end, so Ctrl-C is the usual way to finish a tray.
-fn scan_until_signal(edit intake: Journal, name: TrayName, take scanner: io.Reader) -> u8 {
+fn scan_until_signal(
+  edit intake: Journal,
+  name: TrayName,
+  take scanner: io.Reader,
+  needs_jam: Bool,
+) -> u8 {
   (is_complete, received) = sockets.until_signal([:int, :term, :hup], 5s, () => {
-    scanning.record(edit intake, name, edit scanner)
+    scanning.record(edit intake, name, edit scanner, needs_jam)
   })
 
   if received is some(signal) { Signals.exit_with_signal(signal) }

@@ -165,6 +165,131 @@ test "a waiting scan doesn't fill in an unreadable envelope if JAM is forgotten"
   })
 }
 
+test "a scanner's scans are held until its first JAM, and still count as seen" with scenarios {
+  with_intake(() => {
+    expect feed_from_port("T1", "A B JAM A B C D") == CommandResult {
+      stdout: """
+        tray T1 is empty: feed it from its first envelope
+        send JAM before you feed, in case older scans are still waiting
+        held A
+        not counting: send JAM first
+        held B
+        tray T1 is empty: feed it from its first envelope
+        counted 1 A
+        counted 2 B
+        counted 3 C
+        counted 4 D
+        tray T1 is open: 4 envelopes, 4 readable and 0 unreadable
+
+        """,
+    }
+
+    expect feed_from_port("T3", "D JAM X Y") == CommandResult {
+      stdout: """
+        tray T3 is empty: feed it from its first envelope
+        send JAM before you feed, in case older scans are still waiting
+        held D DUPLICATE: seen in tray T1
+        not counting: send JAM first
+        tray T3 is empty: feed it from its first envelope
+        counted 1 X
+        counted 2 Y
+        tray T3 is open: 2 envelopes, 2 readable and 0 unreadable
+
+        """,
+    }
+
+    expect run_command("close d T3 2") == CommandResult {
+      stdout: """
+        tray T3 is closed: 2 envelopes, 2 readable and 0 unreadable
+        seen but not on the list: D
+        DUPLICATE D: tray T1 envelope 4, tray T3 (seen but not on its list)
+
+        """,
+    }
+  })
+}
+
+test "a pipe needs no JAM, but a scanner that resumes its tray does" with scenarios {
+  with_intake(() => {
+    expect feed("T2", "P ? Q R S") == CommandResult {
+      stdout: """
+        tray T2 is empty: feed it from its first envelope
+        counted 1 P
+        counted 2 ?
+        counted 3 Q
+        counted 4 R
+        counted 5 S
+        tray T2 is open: 5 envelopes, 4 readable and 1 unreadable
+
+        """,
+    }
+
+    expect feed_from_port("T2", "U Q R S U") == CommandResult {
+      exit_code: 1,
+      stdout: """
+        tray T2 has 5 envelopes saved: back up to envelope 3 (Q) or earlier, and feed again
+        send JAM before you feed, in case older scans are still waiting
+        held U
+        not counting: send JAM first
+        held Q
+        held R
+        held S
+        held U
+        tray T2 is open: 5 envelopes, 4 readable and 1 unreadable
+
+        """,
+    }
+
+    expect feed_from_port("T2", "NOREAD U JAM Q R S U") == CommandResult {
+      stdout: """
+        tray T2 has 5 envelopes saved: back up to envelope 3 (Q) or earlier, and feed again
+        send JAM before you feed, in case older scans are still waiting
+        held ?
+        not counting: send JAM first
+        held U
+        tray T2 has 5 envelopes saved: back up to envelope 3 (Q) or earlier, and feed again
+        held Q
+        held R
+        lined up: the refeed began at envelope 3
+        rescan 3 Q
+        rescan 4 R
+        rescan 5 S
+        counted 6 U
+        tray T2 is open: 6 envelopes, 5 readable and 1 unreadable
+
+        """,
+    }
+
+    expect run_command("close d T2 6")
+      == CommandResult { stdout: "tray T2 is closed: 6 envelopes, 5 readable and 1 unreadable\n" }
+  })
+}
+
+test "a scanner that ends with nothing held has left nothing uncounted" with scenarios {
+  with_intake(() => {
+    silent = CommandResult {
+      stdout: """
+        tray T1 is empty: feed it from its first envelope
+        send JAM before you feed, in case older scans are still waiting
+        tray T1 is open: 0 envelopes, 0 readable and 0 unreadable
+
+        """,
+    }
+
+    expect feed_from_port("T1", "") == silent
+    expect feed_from_terminal("T1", "") == silent
+    expect feed_from_terminal("T1", "A JAM").exit_code == 0
+  })
+}
+
+test "half a line that was left waiting spoils the JAM, and nothing is counted" with scenarios {
+  with_intake(() => {
+    shown = feed_from_port("T1", "A1JAM A12 B12")
+    expect shown.exit_code == 1
+      and shown.stdout.contains("held A1JAM\nnot counting: send JAM first\nheld A12\nheld B12\n")
+  })
+}
+
 // There are few barcodes, so that old scans often match the saved ones, or the ones that follow.
 table Line | word: Str {
   a        | "A"

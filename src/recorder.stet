@@ -5,7 +5,11 @@ import ./scans { Scan }
 import ./trays { Event }
 
 // Once it's `unsure`, nobody knows where in the tray the scanner is, until the operator backs up.
-pub type Mode = counting | aligning(Refeed) | unsure(doubt: Doubt, reach: Size)
+pub type Mode =
+  | awaiting_jam(has_held: Bool)  // What the scanner sends may be left over from before the start.
+  | counting
+  | aligning(Refeed)
+  | unsure(doubt: Doubt, reach: Size)
 
 // Any refeed is being lined up against this list.
 pub spec fn Mode.is_current(self, list: [Scan]) -> Bool {
@@ -25,6 +29,7 @@ pub fn after_jam(saved: [Scan]) -> Mode {
 
 pub fn Mode.step(edit self, scan: Scan) -> Event {
   claim match old self {
+    :awaiting_jam(_) => result == :held(scan) and self is :awaiting_jam(true)
     :counting => result == :counted(scan) and self is :counting
     :unsure(_, _) => result == :held(scan) and self is :unsure(_, _)
     :aligning(was) => if result is :aligned(overlap, fed) {
@@ -56,6 +61,7 @@ pub fn Mode.step(edit self, scan: Scan) -> Event {
   }
 
   match edit self {
+    :awaiting_jam(_) => self = :awaiting_jam(true)
     :counting => return :counted(scan)
     :unsure(_, _) => {}
     :aligning(refeed) => {

@@ -119,6 +119,7 @@ pub fn instructions(name: TrayName, tray: Tray) -> Text {
 }
 
 pub const jam_reminder = "send JAM before you feed, in case older scans are still waiting\n"
+pub const jam_missing = "not counting: send JAM first\n"
 
 // `signal` is what the operator has to do between backing up and feeding.
 fn advice(tray: Tray, reach: Size, signal: Str) -> Text {

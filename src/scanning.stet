@@ -11,8 +11,14 @@ import ./report
 import ./scans { Barcode, Decoder, Message }
 import ./trays { Refusal }
 
-// Returns whether everything that was fed since the last jam was accounted for.
-pub fn record(edit journal: Journal, name: TrayName, edit scanner: io.Reader) -> Bool {
+// Returns whether everything that was fed since the last jam was accounted for. With
+// `needs_jam`, scans are only held until the scanner sends its first JAM.
+pub fn record(
+  edit journal: Journal,
+  name: TrayName,
+  edit scanner: io.Reader,
+  needs_jam: Bool,
+) -> Bool {
   // Every start counts as a jam, so a resumed tray's refeed isn't counted as new.
   claim before next_chunk(_) { change_and_show(messages: [:jam]) returned _ }
 
@@ -29,7 +35,8 @@ pub fn record(edit journal: Journal, name: TrayName, edit scanner: io.Reader) ->
   change_and_show(edit journal, name, [:jam], edit mode)
 
   // A port or a pipe may hold older scans, and only the operator knows where they end.
-  if mode is :aligning(_) { as_cleanup(() => io.write_stdout(report.jam_reminder)) }
+  if needs_jam { mode = :awaiting_jam(false) }
+  if mode is not :counting { as_cleanup(() => io.write_stdout(report.jam_reminder)) }
 
   // The scans that arrive during one sync share the next, so a slow disk doesn't fall behind.
   while next_chunk(edit scanner) is some(chunk) {
@@ -41,7 +48,7 @@ pub fn record(edit journal: Journal, name: TrayName, edit scanner: io.Reader) ->
   }
 
   tray = journal.ledger.tray(name)
-  var summary = "", is_complete = mode is not :unsure(_, _)
+  var summary = "", is_complete = mode is not :unsure(_, _) | :awaiting_jam(true)
   if mode is :aligning(refeed) and not refeed.fed.is_empty() {
     summary += report.unfinished(tray, refeed.fed.size)
     is_complete = false
@@ -149,9 +156,11 @@ fn handle(message: Message, edit mode: Mode, edit draft: Draft) -> Text {
   }
 
   was_aligning = mode is :aligning(_)
+  is_first_held = mode is :awaiting_jam(false)
   event = mode.step(scan)
   draft.record(event)
   var text = report.progress(draft, event)
+  if is_first_held { text += report.jam_missing }
   if was_aligning and mode is :unsure(doubt, reach) {
     text += report.unsure(draft.tray(), doubt, reach)
   }

@@ -44,7 +44,7 @@ def serial_port_with_a_crash():
     device = os.ttyname(port)
 
     recorder = start("T1", device)
-    os.write(scanner, b"A1\rA2\rNOREAD\rA4\r")
+    os.write(scanner, b"JAM\rA1\rA2\rNOREAD\rA4\r")
     wait_for(recorder, "counted 4 A4")
     assert "that scanner is in use" in run("scan", "records", "T9", "--scanner", device).stderr
     assert "that tray is in use" in run("close", "records", "T1", "4").stderr
@@ -52,7 +52,7 @@ def serial_port_with_a_crash():
     recorder.wait()
 
     recorder = start("T1", device)
-    os.write(scanner, b"A2\rA3\rA4\rA5\r")
+    os.write(scanner, b"JAM\rA2\rA3\rA4\rA5\r")
     wait_for(recorder, "counted 5 A5")
     recorder.send_signal(signal.SIGINT)
     wait_for(recorder, "tray T1 is open: 5 envelopes, 5 readable")
@@ -64,7 +64,7 @@ def named_pipe():
     os.mkfifo("belt")
     recorder = start("T2", "belt")
     with open("belt", "w") as belt:
-        belt.write("B1\nA3\n")
+        belt.write("JAM\nB1\nA3\n")
     wait_for(recorder, "counted 2 A3 DUPLICATE: seen in tray T1")
     assert recorder.wait() == 0
 
@@ -74,7 +74,7 @@ def removed_lock():
     os.mkfifo("other-belt")
     recorder = start("T3", "other-belt")
     with open("other-belt", "w", buffering=1) as belt:
-        belt.write("C1\nC2\nC3\n")
+        belt.write("JAM\nC1\nC2\nC3\n")
         wait_for(recorder, "counted 3 C3")
         shutil.rmtree("records/locks")
         assert run("scan", "records", "T3", fed="C2\nC3\nC4\n").returncode == 0
@@ -109,10 +109,49 @@ def unfinished_sync():
     open(f"records/syncing.{inode}", "w").close()
     assert run("scan", "records", "T7", fed="D1\n").returncode == 0
     assert os.stat("records/journal").st_ino != inode
-    os.write(scanner, b"D1\n")
+    os.write(scanner, b"JAM\nD1\n")
     wait_for(recorder, "counted 1 D1 DUPLICATE: seen in tray T7")
     assert run("list", "records", "T6").stdout == "1 D1\n"
     assert sorted(os.listdir("records")) == ["journal", "locks"]
+
+
+# A recorder dies with scans still in the device. The operator forgets JAM at first, and then
+# feeds the whole tray again.
+def scans_left_waiting():
+    scanner, port = os.openpty()
+    tty.setraw(port)
+    os.mkfifo("live-belt")
+    belt = os.open("live-belt", os.O_RDWR)
+    for tray, writer, device, is_stdin in [
+        ("W1", scanner, os.ttyname(port), False),
+        ("W2", scanner, os.ttyname(port), True),
+        ("W3", belt, "live-belt", False),
+    ]:
+        envelopes = [f"{tray}-{letter}\r".encode() for letter in "ABCD"]
+        os.write(writer, b"".join(envelopes[:2]))
+        recorder = start(tray, device, is_stdin)
+        wait_for(recorder, "not counting: send JAM first")
+        os.write(writer, b"".join(envelopes + [b"JAM\r"] + envelopes))
+        wait_for(recorder, f"counted 4 {tray}-D")
+        recorder.kill()
+        recorder.wait()
+        receipt = run("close", "records", tray, "4").stdout
+        assert receipt == f"tray {tray} is closed: 4 envelopes, 4 readable and 0 unreadable\n"
+
+
+# A file, a named pipe or a device that's no terminal is a script's, if it's on standard input.
+def other_standard_input():
+    with open("scans", "w") as scans:
+        scans.write("S1\n")
+    os.mkfifo("script-belt")
+    writer = os.open("script-belt", os.O_RDWR)
+    os.write(writer, b"S2\n")
+    for tray, device, second_line in [
+        ("S1", "scans", "counted 1 S1\n"),
+        ("S2", "script-belt", "counted 1 S2\n"),
+        ("S3", os.devnull, "tray S3 is open: 0 envelopes, 0 readable and 0 unreadable\n"),
+    ]:
+        assert start(tray, device, is_stdin=True).stdout.readline() == second_line
 
 
 def give_up(*_):
@@ -128,6 +167,8 @@ try:
     removed_lock()
     one_recorder_for_each_device()
     unfinished_sync()
+    scans_left_waiting()
+    other_standard_input()
 finally:
     for process in started:
         process.kill()

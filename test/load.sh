@@ -9,6 +9,14 @@ seq 1000001 | "$PROGRAM" scan large T1 > /dev/null
 "$PROGRAM" close large T1 1000001 > receipt
 echo 'tray T1 is closed: 1000001 envelopes, 1000001 readable and 0 unreadable' | diff - receipt
 
+# As many are held before a scanner's first JAM, and none of them is counted.
+"$PROGRAM" init waiting
+{ seq 1000000; echo JAM; seq 3; } > port
+"$PROGRAM" scan waiting T1 --scanner port > shown
+test "$(grep -c '^held ' shown)" = 1000000
+test "$(grep -c '^not counting' shown)" = 1
+tail -n 1 shown | grep -qx 'tray T1 is open: 3 envelopes, 3 readable and 0 unreadable'
+
 # A scanner reads nothing for a long stretch, so the advice has to reach back by more than that.
 "$PROGRAM" init blind
 { seq 20000 | sed 's/.*/?/'; seq 20001 50000; } | "$PROGRAM" scan blind T1 > /dev/null
