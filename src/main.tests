@@ -1,8 +1,8 @@
 // These tests run the real main on a simulated machine.
 import random
 import server/scenarios {
-  CommandResult, becomes_true, check_all_or_nothing, check_concurrent, power_loss, run_command,
-  start_command, write_file,
+  CommandResult, HostProcess, becomes_true, check_all_or_nothing, check_concurrent, power_loss,
+  run_command, start_command, write_file,
 }
 import ./model { Center, printed_on }
 
@@ -290,6 +290,14 @@ test "half a line that was left waiting spoils the JAM, and nothing is counted" 
   })
 }
 
+test "scans behind a JAM that was left waiting are counted once, if a new JAM is sent"
+    with scenarios {
+  with_intake(() => {
+    _ = feed_from_port("T1", "JAM A B JAM A B C D")
+    expect run_command("list d T1").stdout == "1 A\n2 B\n3 C\n4 D\n"
+  })
+}
+
 // There are few barcodes, so that old scans often match the saved ones, or the ones that follow.
 table Line | word: Str {
   a        | "A"
@@ -550,6 +558,23 @@ fn is_about_a_scan(line: Str) -> Bool {
   ["held ", "lined up", "rescan ", "counted "].any(word => line.starts_with(word))
 }
 
+// T0's recorder reads a pipe. The others read terminals, where any tray's scans may be waiting.
+fn start_recorder(tray: Int, edit center: Center, edit rng: random.Rng) -> HostProcess {
+  scanner = start_command("scan d T{tray}", has_terminal: tray > 0)
+  if tray == 0 { return scanner }
+
+  waiting = List.filled_by(rng.below(5), _ => {
+    if rng.below(5) == 0 { "?" } else { printed_on(rng.below(3), rng.below(30)) }
+  })
+
+  scanner.type_text(lines_of("{waiting.join(" ")} JAM"))
+  expect becomes_true(1s, () => scanner.stdout().contains("\ntray "))
+  lines = scanner.stdout().lines()
+  expect lines[1] == "send JAM before you feed, in case older scans are still waiting"
+  expect lines[2..].join("\n") == (center.hold(tray, waiting) + [lines[0]]).join("\n")
+  scanner
+}
+
 // Each pass misses a fifth of the codes, and ends in a jam. The operator backs up by a random
 // amount, or sometimes skips ahead. Now and then a recorder is killed, or its tray restarted.
 test "three recorders that keep jamming show what's really in their trays" (seed: u32)
@@ -557,7 +582,7 @@ test "three recorders that keep jamming show what's really in their trays" (seed
   set_time_limit(120s)
   with_intake(() => {
     var rng = random.new(seed), center = Center.new(3), lined_up = 0
-    var scanners = List.filled_by(3, tray => start_command("scan d T{tray}"))
+    var scanners = List.filled_by(3, tray => start_recorder(tray, edit center, edit rng))
     for round in 0..30 {
       tray = if round < 3 { round } else { rng.below(3) }
       edit scanner = scanners[tray]
@@ -569,7 +594,7 @@ test "three recorders that keep jamming show what's really in their trays" (seed
           center.restart(tray)
         }
 
-        scanner = start_command("scan d T{tray}")
+        scanner = start_recorder(tray, edit center, edit rng)
       }
 
       saved = center.lists[tray].size

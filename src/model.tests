@@ -1,10 +1,11 @@
 // A plain model of a center, which knows the real envelopes. It shares no code with the program.
 
 // Trays are named T0, T1 and so on. A list has "?" for an envelope that hasn't been read.
-pub type Center { pub readonly lists: List<List<Text>>, seen: List<Set<Text>> }
+// `seen` has the trays in the order of their first scans, which is how flags name them.
+pub type Center { pub readonly lists: List<List<Text>>, seen: Map<Int, Set<Text>> }
 
 pub fn Center.new(trays: Size) -> Center {
-  Center { lists: List.filled(trays, List<Text>()), seen: List.filled(trays, Set<Text>()) }
+  Center { lists: List.filled(trays, List<Text>()), seen: Map() }
 }
 
 // Some barcodes are in two trays, and some are twice in one. No two pairs in a tray are equally far
@@ -26,17 +27,32 @@ fn Center.label(self, tray: Int, word: Str) -> Text {
   if warnings.is_empty() { word } else { "{word} DUPLICATE: {warnings.join(", ")}" }
 }
 
+fn Center.see(edit self, tray: Int, word: Str) {
+  edit seen = @seen.get_or_insert(tray, Set())
+  if word != "?" { seen.add(word) }
+}
+
 fn Center.put(edit self, tray: Int, envelope: Int, word: Str) {
   edit list = @lists[tray]
   if envelope == list.size { list.push(word) } else if word != "?" { list[envelope] = word }
 }
 
+// Returns the lines for scans that came before a scanner's first JAM. They're only seen.
+pub fn Center.hold(edit self, tray: Int, words: [Text]) -> List<Text> {
+  var lines = List<Text>()
+  for at, word in words {
+    @see(tray, word)
+    lines.push("held {@label(tray, word)}")
+    if at == 0 { lines.push("not counting: send JAM first") }
+  }
+
+  lines
+}
+
 // Returns the lines for a pass that really began at `start`, and whose first scans were held. The
 // scan after those, if there is one, lines it up.
 pub fn Center.pass(edit self, tray: Int, start: Int, words: [Text], held: Int) -> List<Text> {
-  for word in words {
-    if word != "?" { @seen[tray].add(word) }
-  }
+  for word in words { @see(tray, word) }
 
   saved = @lists[tray].size
   var lines = words[..held].map(word => "held {@label(tray, word)}"), done = held
@@ -62,12 +78,13 @@ pub fn Center.restart(edit self, tray: Int) { @lists[tray].clear() }
 
 fn Center.places(self, barcode: Str) -> List<Text> {
   var places = List<Text>()
-  for tray, list in @lists {
+  for tray, seen in @seen {
+    list = @lists[tray]
     for at, word in list {
       if word == barcode { places.push("tray T{tray} envelope {at + 1}") }
     }
 
-    if @seen[tray].has(barcode) and not list.has(barcode) {
+    if seen.has(barcode) and not list.has(barcode) {
       places.push("tray T{tray} (seen but not on its list)")
     }
   }
