@@ -101,14 +101,18 @@ scanners wait meanwhile: a few seconds for a run of 40,000.
 ## What's proved
 
 **Counted once.** The last three points suppose that the envelopes keep their order, each pass
-begins at a `JAM` or the start of `scan` and scans just once every one that it goes over, an empty
-tray is fed from its first envelope, and a barcode is read correctly or not at all.
+begins at a `JAM` (or at the start of input that needs none) and scans just once every one that it
+goes over, an empty tray is fed from its first envelope, and a barcode is read correctly or not at
+all.
 
 - `scan` accepts a refeed only under the rule above, judged against the list that the tray has at
   that moment, and holds its scans uncounted until then. A refeed that meets the rule when it's
   judged is always accepted. That adds just the envelopes after the overlap, and changes no barcode
   that was saved. If it's judged unsure, the recorder wants more than the longest overlap that fits.
 - `scan` treats its start as a jam, before it reads anything.
+- `scan` waits for a `JAM` exactly when it's given `--scanner`, or the system says that standard
+  input is a terminal. Until the recorder is handed one, it only holds scans, and the list stays as
+  it was. That `JAM` then leaves it just as ready for a feed as if no scan had come before.
 - However often it jams, the list is the start of the real tray, with each envelope once, and while
   the recorder is counting it ends at the last envelope fed. The exception is a tray with two pairs
   of true duplicates that are equally far apart. Even there, an accepted overlap is the true one if
@@ -153,10 +157,10 @@ tray is fed from its first envelope, and a barcode is read correctly or not at a
   and that the locks keep other runs out.
 - That synced scans survive, with simulated kills, power cuts, disk failures and concurrent runs.
 
-One test runs three recorders through drawn jams, kills and restarts, and compares their scan lines
-and receipts with a model that knows the real envelopes. The scripts in test/ use a pseudo-terminal,
-named pipes, real signals, a removed lock, four scanners at once and a million envelopes. No real
-scanner has been tried.
+One test runs three recorders through drawn jams, kills, restarts and waiting scans, and compares
+their scan lines and receipts with a model that knows the real envelopes. The scripts in test/ use a
+pseudo-terminal, named pipes, real signals, a removed lock, four scanners at once and a million
+envelopes. No real scanner has been tried.
 
 ## What's checked as it runs
 

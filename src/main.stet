@@ -40,6 +40,10 @@ data NoSuchTray {}
 data Miscount { message: Text }
 
 fn scan(folder: Path, name: TrayName, options: ScanOptions) -> u8 {
+  claim before scanning.record(_, _, _, waits) {
+    waits == (options.scanner is not none or Terminal.is_terminal(:input) returned true)
+  }
+
   var intake = Journal.open(folder)
   _tray_lock = intake.lock_tray(name)
   if options.scanner is some(device) {

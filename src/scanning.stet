@@ -22,6 +22,11 @@ pub fn record(
   // Every start counts as a jam, so a resumed tray's refeed isn't counted as new.
   claim before next_chunk(_) { change_and_show(messages: [:jam]) returned _ }
 
+  // Only a JAM after the start's own lets a scan be counted or lined up.
+  claim before Draft.record(_, event) {
+    if needs_jam and handle(:jam).calls.size <= 1 { event is :held(_) }
+  }
+
   // An overlap is certain for the list that the tray has when it's recorded.
   claim before Draft.record(draft, event) {
     if event is :aligned(overlap, fed) { is_certain(draft.tray().scans, fed, overlap) }
@@ -41,6 +46,7 @@ pub fn record(
   // The scans that arrive during one sync share the next, so a slow disk doesn't fall behind.
   while next_chunk(edit scanner) is some(chunk) {
     invariant is_in_step(journal, name, mode)
+    invariant if needs_jam and handle(:jam).calls.size <= 1 { mode is :awaiting_jam(_) }
 
     messages = decoder.decode(chunk)
     if messages.is_empty() { continue }
@@ -142,6 +148,16 @@ fn handle(message: Message, edit mode: Mode, edit draft: Draft) -> Text {
   // The mode keeps up with the tray's list, and an open tray refuses none of its events.
   claim if message is :jam or (old mode).is_current(was.scans) {
     (succeeds or was.is_closed()) and mode.is_current(draft.tray().scans)
+  }
+
+  // Scans from before the first JAM leave no trace in the list, or in how later ones are judged.
+  claim if old mode is :awaiting_jam(_) {
+    draft.tray().scans == was.scans
+      and if message is :jam {
+        mode == recorder.after_jam(was.scans)
+      } else {
+        mode is :awaiting_jam(_)
+      }
   }
 
   // A barcode is remembered, and if it's a duplicate the operator is told, whatever the mode.
