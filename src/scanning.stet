@@ -11,8 +11,8 @@ import ./report
 import ./scans { Barcode, Decoder, Message }
 import ./trays { Refusal }
 
-// Returns whether everything that was fed since the last jam was accounted for. With
-// `needs_jam`, scans are only held until the scanner sends its first JAM.
+// Returns whether everything that was fed since the last jam was accounted for. With `needs_jam`,
+// scans are held, and never counted, until the scanner sends its first JAM.
 pub fn record(
   edit journal: Journal,
   name: TrayName,
@@ -148,6 +148,13 @@ fn handle(message: Message, edit mode: Mode, edit draft: Draft) -> Text {
   // The mode keeps up with the tray's list, and an open tray refuses none of its events.
   claim if message is :jam or (old mode).is_current(was.scans) {
     (succeeds or was.is_closed()) and mode.is_current(draft.tray().scans)
+  }
+
+  // If the mode is up to date, an overlap that's recorded is certain for the tray's list.
+  claim before Draft.record(recording, event) {
+    if (old mode).is_current((old draft).tray().scans) and event is :aligned(overlap, fed) {
+      is_certain(recording.tray().scans, fed, overlap)
+    }
   }
 
   // Scans from before the first JAM leave no trace in the list, or in how later ones are judged.
