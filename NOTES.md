@@ -2,10 +2,10 @@
 
 ## Open questions
 - **Should a `JAM` that was left waiting count as the first?** It does, since it looks just like the
-  operator's. The old scans behind it are then counted or lined up. So the operator still has to send
-  `JAM` at every start, and nothing enforces it in that case: if `JAM A B` is waiting and an empty
-  tray is fed with no new `JAM`, A and B are counted twice. The alternative is a `JAM` that differs
-  at each start, which a card can't give.
+  operator's. The old scans behind it are then counted or lined up. So the operator still has to
+  send `JAM` at every start, and nothing enforces it in that case: if `JAM A B` is waiting and an
+  empty tray is fed with no new `JAM`, A and B are counted twice. The alternative is a `JAM` that
+  differs at each start, which a card can't give.
 
 ## Rules that must always hold
 1. An envelope that's fed again is counted once.

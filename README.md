@@ -52,10 +52,10 @@ up first, with `stty`'s `raw -echo` and the scanner's speed. Each line is a barc
 will do), and only then feed the handful. After a crash, start `scan` again.
 
 **Send `JAM` at every start too, even for an empty tray,** since a port or a pipe may still hold
-older scans. With `--scanner`, whatever kind of file it names, or with a terminal or a serial port on
-standard input, `scan` counts nothing until that first `JAM`. It shows each earlier scan as `held`,
-with its flags, and prints `not counting: send JAM first` after the first of them. They're never
-lined up, and never fill in an unreadable envelope.
+older scans. With `--scanner`, whatever kind of file it names, or with a terminal or a serial port
+on standard input, `scan` counts nothing until that first `JAM`. It shows each earlier scan as
+`held`, with its flags, and prints `not counting: send JAM first` after the first of them. They're
+never lined up, and never fill in an unreadable envelope.
 
 A refeed is accepted when the longest overlap in which no barcodes conflict has at least two that
 match in place, and no shorter overlap without a conflict has even one match. That's judged once the
@@ -110,9 +110,9 @@ all.
   judged is always accepted. That adds just the envelopes after the overlap, and changes no barcode
   that was saved. If it's judged unsure, the recorder wants more than the longest overlap that fits.
 - `scan` treats its start as a jam, before it reads anything.
-- `scan` waits for a `JAM` exactly when it's given `--scanner`, or the system says that standard
-  input is a terminal. Until the recorder is handed one, it only holds scans, and the list stays as
-  it was. That `JAM` then leaves it just as ready for a feed as if no scan had come before.
+- With `--scanner`, or a standard input that the system calls a terminal, the recorder only holds
+  scans until it's handed a `JAM`, and the list stays as it was. That `JAM` then leaves it just as
+  ready for a feed as if no scan had come before.
 - However often it jams, the list is the start of the real tray, with each envelope once, and while
   the recorder is counting it ends at the last envelope fed. The exception is a tray with two pairs
   of true duplicates that are equally far apart. Even there, an accepted overlap is the true one if
@@ -147,6 +147,7 @@ all.
 ## What's only tested
 
 - Reading the scanner's lines, and handing each one to the recorder once and in order.
+- That any other standard input needs no `JAM`.
 - The rest of what's printed: the numbers, which line a flag is on, how the places and the advice
   are worded, and that a receipt has no extra lines. So are the exit codes, and the wiring of the
   other commands.

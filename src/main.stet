@@ -40,8 +40,9 @@ data NoSuchTray {}
 data Miscount { message: Text }
 
 fn scan(folder: Path, name: TrayName, options: ScanOptions) -> u8 {
+  // It does without a JAM only on a standard input that's known not to be a terminal.
   claim before scanning.record(_, _, _, waits) {
-    waits == (options.scanner is not none or Terminal.is_terminal(:input) returned true)
+    waits != (options.scanner is none and Terminal.is_terminal(:input) returned false)
   }
 
   var intake = Journal.open(folder)
