@@ -1,16 +1,13 @@
 # Notes
 
 ## Open questions
-- **Should a `JAM` that was left waiting count as the first?** It does, since it looks just like the
-  operator's. The old scans behind it are then counted or lined up. So the operator still has to
-  send `JAM` at every start, and nothing enforces it in that case: if `JAM A B` is waiting and an
-  empty tray is fed with no new `JAM`, A and B are counted twice. The alternative is a `JAM` that
-  differs at each start, which a card can't give.
+None.
 
 ## Rules that must always hold
 1. An envelope that's fed again is counted once.
 2. A barcode that was seen in another tray is always flagged, even while it's held, and so is one
-   that's twice on the same tray's list. A rescan alone is never flagged.
+   with two copies in one tray. A copy is an envelope that's on the list or was pulled from it, even
+   before a restart. A rescan alone is never flagged.
 3. An ambiguous overlap is never resolved by guessing. The operator is asked for a longer one, and
    nothing is counted meanwhile.
 4. A tray closes only when its readable and unreadable envelopes add up to the hand count.
@@ -19,6 +16,11 @@
 7. An operator who backs up to the advised envelope, sends `JAM` and gets clean reads is lined up.
 8. Whatever a scanner sent before its first `JAM`, the tray's list is the same as if it had sent
    nothing. A scanner is `--scanner PATH`, or a terminal or a serial port on standard input.
+9. Every correction that was shown survives a crash or a power cut, and is on all its tray's
+   receipts. No list changes by hand without that record, and a restart is on it too.
+10. A correction happens whole or not at all, and the envelopes that it doesn't name keep their
+    barcodes and their order.
+11. No correction clears the flag of a barcode seen in two trays, and pulling clears no flag at all.
 
 ## Other rules
 - A line ends with CR, LF or both. Blank lines and the spaces around a barcode are ignored.
@@ -35,8 +37,13 @@
 - A tray can be closed after a refeed that wasn't lined up, if its saved list meets the hand count.
   The receipt names each barcode that was seen in the tray but isn't on its list.
 - Closing a tray again with the same count prints its receipt again, with any newer duplicates.
-- A tray can't be closed or restarted while it's being scanned. If its lock is removed and another
-  run does change it, `scan` stops at its next line with exit code 2, and records nothing more.
+- A tray can't be closed, restarted or corrected while it's being scanned. If its lock is removed
+  and another run does change it, `scan` stops at its next line with exit code 2, and records
+  nothing more.
+- The spaces around a typed CODE are ignored, but a tab or a line ending anywhere in it is a wrong
+  command line. So is a number that's too large for a signed 64-bit integer.
+- A barcode can be keyed as unreadable. Keying `?` on an unreadable envelope is keying what's
+  already there.
 - Ctrl-C, SIGTERM or SIGHUP saves the scans that have been read, prints the tally, and ends `scan`
   by that signal. If saving takes over 5 seconds, it ends without them.
 - A `JAM` gives up the scans held before it, so a scan that ends right after one exits with 0.
