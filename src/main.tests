@@ -260,8 +260,9 @@ test "a pipe needs no JAM, but a scanner that resumes its tray does" with scenar
         """,
     }
 
-    expect run_command("close d T2 6")
-      == CommandResult { stdout: "tray T2 is closed: 6 envelopes, 5 readable and 1 unreadable\n" }
+    expect run_command("close d T2 6") == CommandResult {
+      stdout: "tray T2 is closed: 6 envelopes, 5 readable and 1 unreadable\nunreadable at: 2\n",
+    }
   })
 }
 
@@ -395,7 +396,7 @@ test "a tray closes only at its hand count, and then stays as it is" with scenar
     }
 
     receipt = CommandResult {
-      stdout: "tray T1 is closed: 3 envelopes, 2 readable and 1 unreadable\n",
+      stdout: "tray T1 is closed: 3 envelopes, 2 readable and 1 unreadable\nunreadable at: 2\n",
     }
 
     expect run_command("close d T1 3") == receipt
@@ -438,6 +439,7 @@ test "a tray that can't be lined up is restarted, and what it saw is still flagg
     _ = feed("T2", "A")
     expect run_command("close d T1 2").stdout == """
       tray T1 is closed: 2 envelopes, 1 readable and 1 unreadable
+      unreadable at: 1
       seen but not on the list: A
       DUPLICATE A: tray T1 (seen but not on its list), tray T2 envelope 1
 

@@ -100,6 +100,11 @@ pub fn Center.receipt(self, tray: Int) -> List<Text> {
   var lines: List<Text> = [
     "tray T{tray} is closed: {total}, {list.size - missed} readable and {missed} unreadable",
   ]
+  numbers = List.filled_by(list.size, at => at + 1).filter(number => list[number - 1] == "?")
+  if missed > 0 {
+    lines.push("unreadable at: {numbers.map(number => "{number}").join(", ")}")
+  }
+
   for barcode in @seen[tray] {
     if not list.has(barcode) { lines.push("seen but not on the list: {barcode}") }
     places = @places(barcode)

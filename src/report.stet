@@ -62,12 +62,21 @@ pub fn receipt(ledger: Ledger, name: TrayName) -> Text {
   }
 
   tray = ledger.tray(name)
-  var text = tally(name, tray)
+  var text = tally(name, tray) + unreadable_line(tray)
   for barcode, count in tray.copies {
     if count == 0 { text += "seen but not on the list: {barcode}\n" }
   }
 
   text + duplicate_lines(ledger, ledger.duplicates_in(name))
+}
+
+fn unreadable_line(tray: Tray) -> Text {
+  var numbers = List<Text>()
+  for at, scan in tray.scans {
+    if scan is :unreadable { numbers.push("{at + 1}") }
+  }
+
+  if numbers.is_empty() { "" } else { "unreadable at: {numbers.join(", ")}\n" }
 }
 
 pub fn all_duplicates(ledger: Ledger) -> Text {
