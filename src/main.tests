@@ -115,6 +115,24 @@ test "a refeed that couldn't be read is followed by a request for a longer one" 
   })
 }
 
+test "a refeed that doesn't match is followed by the end of the saved list" with scenarios {
+  (saved, fed, ending) = each(
+    ("A", "X", "1 A"),
+    ("A B ? D E", "X Y", "1 A, 2 B, 3 ?, 4 D, 5 E"),
+    ("A B C D E F", "X", "2 B, 3 C, 4 D, 5 E, 6 F"),
+  )
+
+  with_intake(() => {
+    _ = feed("T1", saved)
+    shown = feed("T1", "{fed} Z").stdout
+    lines = shown.lines()[2 + fed.words().count()..]
+    expect lines[0] == "UNSURE: the refeed doesn't match the end of the saved list"
+    expect lines[1].starts_with("not counting: ")
+    expect lines[2] == "if the list is wrong, stop and correct it: it ends {ending}"
+    expect lines[3] == "held Z" and lines.size == 5
+  })
+}
+
 // Resumes T1 with these scans still waiting in the device, and does just as the recorder says.
 fn resume_as_told(waiting: Str, refeed: Str) {
   is_told_to_jam = feed("T1", "").stdout.contains("send JAM")

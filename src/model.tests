@@ -100,9 +100,10 @@ pub fn Center.receipt(self, tray: Int) -> List<Text> {
   var lines: List<Text> = [
     "tray T{tray} is closed: {total}, {list.size - missed} readable and {missed} unreadable",
   ]
+
   numbers = List.filled_by(list.size, at => at + 1).filter(number => list[number - 1] == "?")
   if missed > 0 {
-    lines.push("unreadable at: {numbers.map(number => "{number}").join(", ")}")
+    lines.push("unreadable at: {numbers.map(n => "{n}").join(", ")}")
   }
 
   for barcode in @seen[tray] {

@@ -145,7 +145,20 @@ table reason(doubt: Doubt) -> Str {
 }
 
 pub fn unsure(tray: Tray, doubt: Doubt, reach: Size) -> Text {
-  "UNSURE: {reason(doubt)}\nnot counting: {advice(tray, reach, "send JAM, ")}\n"
+  text = "UNSURE: {reason(doubt)}\nnot counting: {advice(tray, reach, "send JAM, ")}\n"
+  if doubt is :no_match { text + correction_hint(tray) } else { text }
+}
+
+const envelopes_in_hint = 5
+
+// No refeed matches a list whose end is wrong, so the operator is shown that end.
+fn correction_hint(tray: Tray) -> Text {
+  var ending = List<Text>()
+  for at in max(tray.scans.size - envelopes_in_hint, 0)..tray.scans.size {
+    ending.push("{at + 1} {tray.scans[at].label()}")
+  }
+
+  "if the list is wrong, stop and correct it: it ends {ending.join(", ")}\n"
 }
 
 // For a refeed that stopped after `fed` scans, with no verdict.
