@@ -8,7 +8,7 @@ import ./ledger { TrayName }
 import ./records { Damaged, TrayTaken }
 import ./report
 import ./scanning
-import ./trays { Refusal }
+import ./trays { Correction, Event, Refusal }
 
 // No command changes a tray without first taking its lock.
 claim before Journal.change(_, name, _) { Journal.lock_tray(_, name) returned _ }
@@ -20,9 +20,15 @@ type Command =
   // commit a tray's list, and flag its duplicates
   | close(folder: cli.File, tray: TrayName, hand_count: Size)
   | restart(folder: cli.File, tray: TrayName)  // empty an open tray's list, to feed all of it again
-  | list(folder: cli.File, tray: TrayName)     // print a tray's envelopes in order
-  | duplicates(folder: cli.File)               // print the duplicates in all the trays
-  | status(folder: cli.File)                   // list the trays and their counts
+  // remove extra scans, which have no envelopes behind them
+  | remove(folder: cli.File, tray: TrayName, first: Number, last: Number)
+  | corrections(folder: cli.File, tray: TrayName)  // print a tray's corrections, oldest first
+  | list(folder: cli.File, tray: TrayName)         // print a tray's envelopes in order
+  | duplicates(folder: cli.File)                   // print the duplicates in all the trays
+  | status(folder: cli.File)                       // list the trays and their counts
+
+// Any other number is for the tray to accept or refuse.
+type Number = Int where it >= 0, "can't be negative"
 
 data ScanOptions {
   scanner: cli.File?,  // a serial port or named pipe to read, in place of standard input
@@ -117,12 +123,27 @@ fn restart(folder: Path, name: TrayName) {
   io.write_stdout(report.instructions(name, intake.ledger.tray(name)))
 }
 
+fn correct(folder: Path, name: TrayName, correction: Correction) {
+  var intake = open_with_tray(folder, name), text = ""
+  _lock = intake.lock_tray(name)
+  intake.change(name, (edit draft) => {
+    event = Event.corrected(correction)
+    draft.record(event)
+    text = report.progress(draft, event)
+  })
+
+  io.write_stdout(text + report.tally(name, intake.ledger.tray(name)))
+}
+
 fn run(command: Command) -> u8 {
   match command {
     :init(folder) => journal.create(folder.path())
     :scan(folder, name, options) => return scan(folder.path(), name, options)
     :close(folder, name, hand_count) => close(folder.path(), name, hand_count)
     :restart(folder, name) => restart(folder.path(), name)
+    :remove(folder, name, first, last) => correct(folder.path(), name, :remove(first, last))
+    :corrections(folder, name) =>
+      io.write_stdout(report.corrections(open_with_tray(folder.path(), name).ledger.tray(name)))
     :list(folder, name) =>
       io.write_stdout(report.list(open_with_tray(folder.path(), name).ledger.tray(name)))
     :duplicates(folder) =>

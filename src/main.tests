@@ -2,7 +2,7 @@
 import random
 import server/scenarios {
   CommandResult, HostProcess, becomes_true, check_all_or_nothing, check_concurrent, power_loss,
-  run_command, start_command, write_file,
+  read_file, run_command, start_command, write_file,
 }
 import ./model { Center, printed_on }
 
@@ -170,8 +170,9 @@ test "scans that were left waiting don't spoil a restarted tray" with scenarios 
     _ = feed("T1", "A ?")
     expect run_command("restart d T1").exit_code == 0
     _ = feed_from_port("T1", "C D JAM A B C D")
-    expect run_command("close d T1 4")
-      == CommandResult { stdout: "tray T1 is closed: 4 envelopes, 4 readable and 0 unreadable\n" }
+    expect run_command("close d T1 4") == CommandResult {
+      stdout: "tray T1 is closed: 4 envelopes, 4 readable and 0 unreadable\ncorrection: restarted\n",
+    }
   })
 }
 
@@ -458,6 +459,7 @@ test "a tray that can't be lined up is restarted, and what it saw is still flagg
     expect run_command("close d T1 2").stdout == """
       tray T1 is closed: 2 envelopes, 1 readable and 1 unreadable
       unreadable at: 1
+      correction: restarted
       seen but not on the list: A
       DUPLICATE A: tray T1 (seen but not on its list), tray T2 envelope 1
 
@@ -467,12 +469,80 @@ test "a tray that can't be lined up is restarted, and what it saw is still flagg
 
 test "only scan starts a tray" with scenarios {
   with_intake(() => {
-    for command in ["close d T1 0", "restart d T1", "list d T1"] {
+    for command in ["close d T1 0", "restart d T1", "list d T1", "corrections d T1"] {
       expect run_command(command)
         == CommandResult { exit_code: 1, stderr: "intake: nothing has been scanned in that tray\n" }
     }
 
     expect run_command("close d T1 -1").exit_code == 2
+  })
+}
+
+test "removing a double read clears its flag, but not that of another tray" with scenarios {
+  with_intake(() => {
+    _ = feed("T0", "X")
+    _ = feed("T1", "A B B ? X C")
+    expect run_command("corrections d T1") == CommandResult {}
+    expect run_command("remove d T1 3 5") == CommandResult {
+      stdout: """
+        removed 3 B
+        removed 4 ?
+        removed 5 X
+        tray T1 is open: 3 envelopes, 3 readable and 0 unreadable
+
+        """,
+    }
+
+    expect feed("T1", "B C D").stdout.contains("rescan 2 B\nrescan 3 C\ncounted 4 D\n")
+    record = "correction: removed 3 B\ncorrection: removed 4 ?\ncorrection: removed 5 X\n"
+    expect run_command("close d T1 4").stdout == """
+      tray T1 is closed: 4 envelopes, 4 readable and 0 unreadable
+      {record}seen but not on the list: X
+      DUPLICATE X: tray T0 envelope 1, tray T1 (seen but not on its list)
+
+      """
+    expect run_command("corrections d T1") == CommandResult { stdout: record }
+  })
+}
+
+fn expect_refusal(command: Str, reason: Str) {
+  saved = read_file("d/journal")
+  expect run_command(command) == CommandResult { exit_code: 1, stderr: "intake: {reason}\n" }
+  expect read_file("d/journal") == saved
+}
+
+fn each_correction() -> Text { each("remove d T1 1 1", "remove d T1 1 2") }
+
+test "a tray that's unknown, being scanned or closed isn't corrected" with scenarios {
+  command = each_correction()
+  with_intake(() => {
+    expect_refusal(command, "nothing has been scanned in that tray")
+    scanner = start_command("scan d T1")
+    scanner.type_text("A\nB\n")
+    expect becomes_true(1s, () => scanner.stdout().contains("counted 2 B"))
+    expect_refusal(command, "that tray is in use, so stop its scan first")
+    expect run_command("corrections d T1") == CommandResult {}
+    scanner.close_input()
+    expect scanner.wait_for_exit(1s) == 0 and run_command("close d T1 2").exit_code == 0
+    expect_refusal(command, "that tray is already closed")
+  })
+}
+
+test "a number that's out of range is refused, and a malformed one is a wrong command line"
+    with scenarios {
+  out_of_range = "that number is out of range for the tray's list"
+  with_intake(() => {
+    _ = feed("T1", "A ? C")
+    for numbers in ["0 0", "0 1", "3 4", "1 {Int.max_value()}"] {
+      expect_refusal("remove d T1 {numbers}", out_of_range)
+    }
+
+    expect_refusal("remove d T1 3 2", "the first number is after the last")
+    for number in ["-1", "x", "1.0", "''"] {
+      for command in ["remove d T1 {number} 1", "remove d T1 1 {number}"] {
+        expect run_command(command).exit_code == 2
+      }
+    }
   })
 }
 

@@ -2,10 +2,15 @@
 
 // Trays are named T0, T1 and so on. A list has "?" for an envelope that hasn't been read.
 // `seen` has the trays in the order of their first scans, which is how flags name them.
-pub type Center { pub readonly lists: List<List<Text>>, seen: Map<Int, Set<Text>> }
+pub type Center {
+  pub readonly lists: List<List<Text>>,
+  seen: Map<Int, Set<Text>>,
+  records: List<List<Text>>,
+}
 
 pub fn Center.new(trays: Size) -> Center {
-  Center { lists: List.filled(trays, List<Text>()), seen: Map() }
+  empty = List.filled(trays, List<Text>())
+  Center { lists: empty, seen: Map(), records: empty }
 }
 
 // Some barcodes are in two trays, and some are twice in one. No two pairs in a tray are equally far
@@ -74,7 +79,10 @@ pub fn Center.pass(edit self, tray: Int, start: Int, words: [Text], held: Int) -
   lines
 }
 
-pub fn Center.restart(edit self, tray: Int) { @lists[tray].clear() }
+pub fn Center.restart(edit self, tray: Int) {
+  @lists[tray].clear()
+  @records[tray].push("correction: restarted")
+}
 
 fn Center.places(self, barcode: Str) -> List<Text> {
   var places = List<Text>()
@@ -106,6 +114,7 @@ pub fn Center.receipt(self, tray: Int) -> List<Text> {
     lines.push("unreadable at: {numbers.map(n => "{n}").join(", ")}")
   }
 
+  lines.extend(@records[tray])
   for barcode in @seen[tray] {
     if not list.has(barcode) { lines.push("seen but not on the list: {barcode}") }
     places = @places(barcode)

@@ -2,7 +2,7 @@
 import ./align { Doubt }
 import ./ledger { Draft, Ledger, Place, TrayName }
 import ./scans { Barcode, Scan }
-import ./trays { Event, Tray, shows }
+import ./trays { Entry, Event, Tray, shows }
 
 // The text has the line that sends staff after this barcode.
 pub spec fn lists_duplicate(text: [u8], barcode: Barcode) -> Bool {
@@ -50,6 +50,24 @@ pub fn list(tray: Tray) -> Text {
   text
 }
 
+pub fn corrections(tray: Tray) -> Text {
+  var text = ""
+  for entry in tray.corrections { text += entry_lines(entry, "correction: ") }
+  text
+}
+
+// A command and the record both print these, so they can't disagree.
+fn entry_lines(entry: Entry, prefix: Str) -> Text {
+  match entry {
+    :removed(first, scans) => {
+      var text = ""
+      for i, scan in scans { text += "{prefix}removed {first + i} {scan.label()}\n" }
+      text
+    }
+    :restarted => "{prefix}restarted\n"
+  }
+}
+
 pub fn miscount(name: TrayName, tray: Tray, hand_count: Size) -> Text {
   sum = "{tray.readable()} readable and {tray.unreadable()} unreadable make {tray.scans.size}"
   "tray {name} stays open: {sum}, but the hand count is {hand_count}"
@@ -62,7 +80,7 @@ pub fn receipt(ledger: Ledger, name: TrayName) -> Text {
   }
 
   tray = ledger.tray(name)
-  var text = tally(name, tray) + unreadable_line(tray)
+  var text = tally(name, tray) + unreadable_line(tray) + corrections(tray)
   for barcode, count in tray.copies {
     if count == 0 { text += "seen but not on the list: {barcode}\n" }
   }
@@ -198,6 +216,10 @@ pub fn progress(draft: Draft, event: Event) -> Text {
       text
     }
     :restarted | :closed(_) => tally(draft.name, draft.tray())
+    :corrected(_) => {
+      entry = draft.tray().corrections.last() else panic("a correction leaves an entry")
+      entry_lines(entry, "")
+    }
   }
 }
 

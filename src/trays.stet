@@ -11,18 +11,28 @@ pub type Event =
   | aligned(overlap: Size, fed: List<Scan>)
   | restarted
   | closed(hand_count: Size)
+  | corrected(Correction)
+
+// A change that staff make by hand. Envelopes are numbered from 1, as the list stands before it.
+pub type Correction = | remove(first: Int, last: Int)
+
+// What a correction or a restart did, for the tray's record.
+pub type Entry = removed(first: Int, scans: List<Scan>) | restarted
 
 pub table Refusal   | message: LogLine {
   already_closed    | "that tray is already closed"
   wrong_count       | "the tray doesn't add up to the hand count"
   overlap_conflicts | "the refeed contradicts the saved list"
+  out_of_range      | "that number is out of range for the tray's list"
+  first_after_last  | "the first number is after the last"
 }
 
 // `copies` has every barcode that was ever seen in this tray, and how many of `scans` have it. That
-// is 0 for one that was only held, or was only read before a restart.
+// is 0 for one that was only held, was corrected away, or was only read before a restart.
 pub type Tray {
   pub readonly scans: List<Scan> = [],
   pub readonly copies: Map<Barcode, Int> = Map(),
+  pub readonly corrections: List<Entry> = [],
   pub readonly hand_count: Size? = none,
 }
   claim if @hand_count is some(total) {
@@ -36,7 +46,7 @@ pub spec fn shows(event: Event, barcode: Barcode) -> Bool {
   match event {
     :counted(scan) | :held(scan) => scan == :code(barcode)
     :aligned(_, fed) => fed.has(:code(barcode))
-    :restarted | :closed(_) => false
+    :restarted | :closed(_) | :corrected(:remove(_, _)) => false
   }
 }
 
@@ -53,13 +63,33 @@ spec fn is_spliced(was: [Scan], fed: [Scan], overlap: Int, now: [Scan]) -> Bool 
   }
 }
 
-// An open tray takes any event but a refeed that contradicts it, or a close with the wrong count.
+// An open tray takes any event but a refeed that contradicts it, a close with the wrong count, or a
+// correction that doesn't fit its list.
 pub spec fn Tray.accepts(self, event: Event) -> Bool {
   @hand_count is none and match event {
     :counted(_) | :held(_) | :restarted => true
     :aligned(overlap, fed) => overlap <= fed.size and is_possible(@scans, fed, overlap)
     :closed(total) => total == @scans.size
+    :corrected(correction) => correction.fits(@scans)
   }
+}
+
+spec fn Correction.fits(self, list: [Scan]) -> Bool {
+  match self {
+    :remove(first, last) => 1 <= first <= last <= list.size
+  }
+}
+
+// This tray is `was` with just the named envelopes changed, and one more entry that says how.
+spec fn Tray.is_corrected(self, was: Tray, correction: Correction) -> Bool {
+  list = was.scans
+  correction.fits(list)
+    and @corrections.last() is some(entry)
+    and @corrections == was.corrections + [entry]
+    and match correction {
+      :remove(first, last) => @scans == list[..first - 1] + list[last..]
+        and entry == :removed(first, list[first - 1..last])
+    }
 }
 
 // This is what the event makes of `was`.
@@ -69,12 +99,17 @@ pub spec fn Tray.follows(self, was: Tray, event: Event) -> Bool {
     :aligned(overlap, fed) => is_spliced(was.scans, fed, overlap, @scans)
     :restarted => @scans.is_empty()
     :held(_) | :closed(_) => @scans == was.scans
+    :corrected(correction) => @is_corrected(was, correction)
   }
+
+  keeps_record = event is :corrected(_)
+    or @corrections
+      == if event is :restarted { was.corrections + [:restarted] } else { was.corrections }
 
   closes_if_asked = if event is :closed(total) { @hand_count == total } else { @hand_count is none }
 
   // No barcode that was seen is overlooked or forgotten, and none is made up.
-  has_right_list and closes_if_asked and every barcode: Barcode {
+  has_right_list and keeps_record and closes_if_asked and every barcode: Barcode {
     @copies.has(barcode) == (was.copies.has(barcode) or shows(event, barcode))
   }
 }
@@ -102,6 +137,7 @@ pub fn Tray.apply(edit self, event: Event) {
     :aligned(overlap, fed) => @splice(overlap, fed)
     :restarted => @restart()
     :closed(hand_count) => @close(hand_count)
+    :corrected(:remove(first, last)) => @remove(first, last)
   }
 }
 
@@ -173,6 +209,22 @@ fn Tray.restart(edit self) {
 
   @scans.clear()
   for _, edit count in @copies { count = 0 }
+  @corrections.push(:restarted)
+}
+
+fn Tray.remove(edit self, first: Int, last: Int) {
+  proved require @hand_count is none
+
+  if first > last { fail Refusal.first_after_last }
+  if first < 1 or last > @scans.size { fail Refusal.out_of_range }
+
+  removed = copy @scans[first - 1..last]
+  @scans.remove_range(first - 1, last)
+  for scan in removed {
+    if scan is :code(barcode) { @copies[barcode] -= 1 }
+  }
+
+  @corrections.push(:removed(first, removed))
 }
 
 fn Tray.close(edit self, hand_count: Size) {
