@@ -8,6 +8,7 @@ import ./ledger { TrayName }
 import ./records { Damaged, TrayTaken }
 import ./report
 import ./scanning
+import ./scans { Scan }
 import ./trays { Correction, Event, Refusal }
 
 // No command changes a tray without first taking its lock.
@@ -20,6 +21,10 @@ type Command =
   // commit a tray's list, and flag its duplicates
   | close(folder: cli.File, tray: TrayName, hand_count: Size)
   | restart(folder: cli.File, tray: TrayName)  // empty an open tray's list, to feed all of it again
+  // type in a barcode that was unreadable or misread
+  | key(folder: cli.File, tray: TrayName, number: Number, code: cli.AnyText)
+  // add an envelope that the scanner missed
+  | insert(folder: cli.File, tray: TrayName, number: Number, code: cli.AnyText)
   // remove extra scans, which have no envelopes behind them
   | remove(folder: cli.File, tray: TrayName, first: Number, last: Number)
   | corrections(folder: cli.File, tray: TrayName)  // print a tray's corrections, oldest first
@@ -135,12 +140,21 @@ fn correct(folder: Path, name: TrayName, correction: Correction) {
   io.write_stdout(text + report.tally(name, intake.ledger.tray(name)))
 }
 
+// A barcode may start with a dash, which only an AnyText lets through.
+fn typed_scan(code: cli.AnyText) -> Scan {
+  scans.parse_typed(code.text())
+    else fail cli.invalid("intake", "CODE has to be printable ASCII, and can't be blank or JAM")
+}
+
 fn run(command: Command) -> u8 {
   match command {
     :init(folder) => journal.create(folder.path())
     :scan(folder, name, options) => return scan(folder.path(), name, options)
     :close(folder, name, hand_count) => close(folder.path(), name, hand_count)
     :restart(folder, name) => restart(folder.path(), name)
+    :key(folder, name, number, code) => correct(folder.path(), name, :key(number, typed_scan(code)))
+    :insert(folder, name, number, code) =>
+      correct(folder.path(), name, :insert(number, typed_scan(code)))
     :remove(folder, name, first, last) => correct(folder.path(), name, :remove(first, last))
     :corrections(folder, name) =>
       io.write_stdout(report.corrections(open_with_tray(folder.path(), name).ledger.tray(name)))
@@ -158,6 +172,7 @@ fn main() -> u8 {
   command = cli.read<Command>("intake") catch e { return cli.report(e) }
   run(command) catch e {
     match e {
+      cli.Error(error) => cli.report(error)
       Refusal(refusal) => io.report(refused, "intake: {refusal.message}")
       Miscount(miscount) => io.report(refused, "intake: {system.unquoted_line(miscount.message)}")
       NoSuchTray(_) => io.report(refused, "intake: nothing has been scanned in that tray")

@@ -505,13 +505,55 @@ test "removing a double read clears its flag, but not that of another tray" with
   })
 }
 
+test "a typed barcode is flagged as a scan is, and the one that it replaces stays seen"
+    with scenarios {
+  with_intake(() => {
+    _ = feed("T0", "X")
+    _ = feed("T1", "A ? A")
+    for (command, line) in [
+      ("key d T1 2 X", "keyed 2 ? as X DUPLICATE: seen in tray T0"),
+      ("insert d T1 4 X", "inserted 4 X DUPLICATE: seen in tray T0, 2 times in this tray"),
+      ("key d T1 3 C", "keyed 3 A as C"),
+      ("key d T1 2 B", "keyed 2 X as B"),
+      ("key d T1 4 NOREAD", "keyed 4 X as ?"),
+      ("insert d T1 1 '?'", "inserted 1 ?"),
+    ] {
+      shown = run_command(command)
+      tally = run_command("status d").stdout
+      expect shown == CommandResult { stdout: "{line}\n{tally.lines()[1]}\n" }
+    }
+
+    expect run_command("list d T1").stdout == "1 ?\n2 A\n3 B\n4 C\n5 ?\n"
+    expect run_command("duplicates d").stdout
+      == "DUPLICATE X: tray T0 envelope 1, tray T1 (seen but not on its list)\n"
+  })
+}
+
+test "a code is read like a scanner's line, unless it's no envelope or is garbled" with scenarios {
+  command = each("key", "insert")
+  with_intake(() => {
+    _ = feed("T1", "A")
+    for code in ["JAM", " jam ", "", " ", "é", "A\tB", "B\t", "B\n", "\u{7f}"] {
+      expect run_command("{command} d T1 1 '{code}'").exit_code == 2
+    }
+
+    expect run_command("corrections d T1") == CommandResult {}
+    for (code, listed) in [(" B 2 ", "B 2"), ("noread", "?"), ("-B", "-B"), ("JAM1", "JAM1")] {
+      expect run_command("{command} d T1 1 '{code}'").exit_code == 0
+      expect run_command("list d T1").stdout.starts_with("1 {listed}\n")
+    }
+  })
+}
+
 fn expect_refusal(command: Str, reason: Str) {
   saved = read_file("d/journal")
   expect run_command(command) == CommandResult { exit_code: 1, stderr: "intake: {reason}\n" }
   expect read_file("d/journal") == saved
 }
 
-fn each_correction() -> Text { each("remove d T1 1 1", "remove d T1 1 2") }
+fn each_correction() -> Text {
+  each("key d T1 1 K", "insert d T1 1 K", "remove d T1 1 1", "remove d T1 1 2")
+}
 
 test "a tray that's unknown, being scanned or closed isn't corrected" with scenarios {
   command = each_correction()
@@ -528,6 +570,15 @@ test "a tray that's unknown, being scanned or closed isn't corrected" with scena
   })
 }
 
+test "keying what's already there is refused" with scenarios {
+  with_intake(() => {
+    _ = feed("T1", "A ?")
+    for operands in ["1 A", "1 ' A'", "2 NOREAD"] {
+      expect_refusal("key d T1 {operands}", "that's what the list already has there")
+    }
+  })
+}
+
 test "a number that's out of range is refused, and a malformed one is a wrong command line"
     with scenarios {
   out_of_range = "that number is out of range for the tray's list"
@@ -537,9 +588,18 @@ test "a number that's out of range is refused, and a malformed one is a wrong co
       expect_refusal("remove d T1 {numbers}", out_of_range)
     }
 
+    for command in ["key d T1 0 K", "key d T1 4 K", "insert d T1 0 K", "insert d T1 5 K"] {
+      expect_refusal(command, out_of_range)
+    }
+
     expect_refusal("remove d T1 3 2", "the first number is after the last")
     for number in ["-1", "x", "1.0", "''"] {
-      for command in ["remove d T1 {number} 1", "remove d T1 1 {number}"] {
+      for command in [
+        "key d T1 {number} K",
+        "insert d T1 {number} K",
+        "remove d T1 {number} 1",
+        "remove d T1 1 {number}",
+      ] {
         expect run_command(command).exit_code == 2
       }
     }

@@ -52,13 +52,18 @@ pub fn list(tray: Tray) -> Text {
 
 pub fn corrections(tray: Tray) -> Text {
   var text = ""
-  for entry in tray.corrections { text += entry_lines(entry, "correction: ") }
+  for entry in tray.corrections {
+    text += entry_lines(entry, "correction: ", typed => typed.label())
+  }
+
   text
 }
 
 // A command and the record both print these, so they can't disagree.
-fn entry_lines(entry: Entry, prefix: Str) -> Text {
+fn entry_lines(entry: Entry, prefix: Str, label_typed: fn(Scan) -> Text) -> Text {
   match entry {
+    :keyed(number, was, now) => "{prefix}keyed {number} {was.label()} as {label_typed(now)}\n"
+    :inserted(number, scan) => "{prefix}inserted {number} {label_typed(scan)}\n"
     :removed(first, scans) => {
       var text = ""
       for i, scan in scans { text += "{prefix}removed {first + i} {scan.label()}\n" }
@@ -218,7 +223,7 @@ pub fn progress(draft: Draft, event: Event) -> Text {
     :restarted | :closed(_) => tally(draft.name, draft.tray())
     :corrected(_) => {
       entry = draft.tray().corrections.last() else panic("a correction leaves an entry")
-      entry_lines(entry, "")
+      entry_lines(entry, "", typed => flagged(draft, typed))
     }
   }
 }

@@ -28,6 +28,13 @@ fn parse_line(line: [u8]) -> Message? {
   :envelope(:code(barcode))
 }
 
+// Reads a code that staff typed. It's none for a JAM, a blank or anything that isn't printable.
+pub fn parse_typed(code: Str) -> Scan? {
+  if not code.bytes.all(c => printable.has(c)) { return none }
+  some(:envelope(scan)) = parse_line(code) else return none
+  scan
+}
+
 // Scanners end their lines with CR, LF or both, and a read may stop in the middle of one.
 pub type Decoder { line: List<u8> = [] }
 

@@ -14,10 +14,17 @@ pub type Event =
   | corrected(Correction)
 
 // A change that staff make by hand. Envelopes are numbered from 1, as the list stands before it.
-pub type Correction = | remove(first: Int, last: Int)
+pub type Correction =
+  | key(number: Int, scan: Scan)
+  | insert(number: Int, scan: Scan)
+  | remove(first: Int, last: Int)
 
 // What a correction or a restart did, for the tray's record.
-pub type Entry = removed(first: Int, scans: List<Scan>) | restarted
+pub type Entry =
+  | keyed(number: Int, was: Scan, now: Scan)
+  | inserted(number: Int, scan: Scan)
+  | removed(first: Int, scans: List<Scan>)
+  | restarted
 
 pub table Refusal   | message: LogLine {
   already_closed    | "that tray is already closed"
@@ -25,6 +32,7 @@ pub table Refusal   | message: LogLine {
   overlap_conflicts | "the refeed contradicts the saved list"
   out_of_range      | "that number is out of range for the tray's list"
   first_after_last  | "the first number is after the last"
+  nothing_to_key    | "that's what the list already has there"
 }
 
 // `copies` has every barcode that was ever seen in this tray, and how many of `scans` have it. That
@@ -45,6 +53,7 @@ pub type Tray {
 pub spec fn shows(event: Event, barcode: Barcode) -> Bool {
   match event {
     :counted(scan) | :held(scan) => scan == :code(barcode)
+    :corrected(:key(_, scan)) | :corrected(:insert(_, scan)) => scan == :code(barcode)
     :aligned(_, fed) => fed.has(:code(barcode))
     :restarted | :closed(_) | :corrected(:remove(_, _)) => false
   }
@@ -76,6 +85,8 @@ pub spec fn Tray.accepts(self, event: Event) -> Bool {
 
 spec fn Correction.fits(self, list: [Scan]) -> Bool {
   match self {
+    :key(number, scan) => 1 <= number <= list.size and list[number - 1] != scan
+    :insert(number, _) => 1 <= number <= list.size + 1
     :remove(first, last) => 1 <= first <= last <= list.size
   }
 }
@@ -87,6 +98,10 @@ spec fn Tray.is_corrected(self, was: Tray, correction: Correction) -> Bool {
     and @corrections.last() is some(entry)
     and @corrections == was.corrections + [entry]
     and match correction {
+      :key(number, scan) => @scans == list[..number - 1] + [scan] + list[number..]
+        and entry == :keyed(number, list[number - 1], scan)
+      :insert(number, scan) => @scans == list[..number - 1] + [scan] + list[number - 1..]
+        and entry == :inserted(number, scan)
       :remove(first, last) => @scans == list[..first - 1] + list[last..]
         and entry == :removed(first, list[first - 1..last])
     }
@@ -137,6 +152,8 @@ pub fn Tray.apply(edit self, event: Event) {
     :aligned(overlap, fed) => @splice(overlap, fed)
     :restarted => @restart()
     :closed(hand_count) => @close(hand_count)
+    :corrected(:key(number, scan)) => @key(number, scan)
+    :corrected(:insert(number, scan)) => @insert(number, scan)
     :corrected(:remove(first, last)) => @remove(first, last)
   }
 }
@@ -210,6 +227,28 @@ fn Tray.restart(edit self) {
   @scans.clear()
   for _, edit count in @copies { count = 0 }
   @corrections.push(:restarted)
+}
+
+fn Tray.key(edit self, number: Int, scan: Scan) {
+  proved require @hand_count is none
+
+  if number < 1 or number > @scans.size { fail Refusal.out_of_range }
+  if @scans[number - 1] == scan { fail Refusal.nothing_to_key }
+
+  was = replace(edit @scans[number - 1], scan)
+  if was is :code(barcode) { @copies[barcode] -= 1 }
+  if scan is :code(barcode) { @copies.increment(barcode) }
+  @corrections.push(:keyed(number, was, scan))
+}
+
+fn Tray.insert(edit self, number: Int, scan: Scan) {
+  proved require @hand_count is none
+
+  if number < 1 or number > @scans.size + 1 { fail Refusal.out_of_range }
+
+  @scans.insert(number - 1, scan)
+  if scan is :code(barcode) { @copies.increment(barcode) }
+  @corrections.push(:inserted(number, scan))
 }
 
 fn Tray.remove(edit self, first: Int, last: Int) {
