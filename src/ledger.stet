@@ -1,6 +1,6 @@
 // Every tray, and the barcodes that staff have to look at.
 import ./scans { Barcode }
-import ./trays { Event, Tray }
+import ./trays { Event, Tray, count_pulls }
 
 const name_bytes = ascii_set_where(c => c is 'a'..='z' | 'A'..='Z' | '0'..='9' | '-' | '_')
 
@@ -10,8 +10,10 @@ pub type TrayName = Text
 
 pub type Ledger { pub readonly trays: Map<TrayName, Tray> = Map() }
 
-// Envelopes are numbered from 1. There's no number if the barcode was seen but isn't on the list.
-pub data Place { tray: TrayName, number: Int? }
+// Envelopes are numbered from 1, and so are a barcode's pulled copies. It's `only_seen` in a tray
+// that has neither.
+pub type Spot = envelope(Int) | pulled(Int) | only_seen
+pub data Place { tray: TrayName, spot: Spot }
 
 pub fn Ledger.new() -> Ledger { Ledger {} }
 
@@ -57,11 +59,14 @@ pub spec fn Ledger.was_seen(self, name: TrayName, barcode: Barcode) -> Bool {
   @trays.get(name) is some(tray) and tray.copies.has(barcode)
 }
 
-pub spec fn Ledger.is_listed_twice(self, name: TrayName, barcode: Barcode) -> Bool {
-  @trays.get(name) is some(tray) and tray.scans.count(scan => scan == :code(barcode)) > 1
+pub spec fn Ledger.has_two_copies(self, name: TrayName, barcode: Barcode) -> Bool {
+  @trays.get(name) is some(tray)
+    and tray.scans.count(scan => scan == :code(barcode)) + count_pulls(tray.corrections, barcode)
+      > 1
 }
 
-// Returns the barcodes that were seen in two trays, or are on two envelopes of one.
+// Returns the barcodes that were seen in two trays, or are on two envelopes of one, listed or
+// pulled.
 pub fn Ledger.duplicates(self) -> Set<Barcode> {
   claim every barcode: Barcode, name: TrayName, other: TrayName {
     if name != other and @was_seen(name, barcode) and @was_seen(other, barcode) {
@@ -70,7 +75,7 @@ pub fn Ledger.duplicates(self) -> Set<Barcode> {
   }
 
   claim every barcode: Barcode, name: TrayName {
-    if @is_listed_twice(name, barcode) { result.has(barcode) }
+    if @has_two_copies(name, barcode) { result.has(barcode) }
   }
 
   claim every barcode in result { @has_twin(barcode) }
@@ -96,7 +101,7 @@ pub fn Ledger.duplicates(self) -> Set<Barcode> {
     }
 
     invariant every barcode: Barcode, name: TrayName {
-      if not _rest.has(name) and @is_listed_twice(name, barcode) { flagged.has(barcode) }
+      if not _rest.has(name) and @has_two_copies(name, barcode) { flagged.has(barcode) }
     }
 
     invariant every barcode in flagged { @has_twin(barcode) }
@@ -128,10 +133,10 @@ fn add_sightings(copies: Map<Barcode, Int>, edit seen: Set<Barcode>, edit flagge
   }
 }
 
-// This tray saw the barcode, and either lists it twice or shares it with another tray.
+// This tray saw the barcode, and either has two copies of it or shares it with another tray.
 pub spec fn Ledger.is_duplicate_in(self, name: TrayName, barcode: Barcode) -> Bool {
   @was_seen(name, barcode)
-    and (@is_listed_twice(name, barcode)
+    and (@has_two_copies(name, barcode)
       or any other: TrayName { other != name and @was_seen(other, barcode) })
 }
 
@@ -146,10 +151,12 @@ pub fn Ledger.duplicates_in(self, name: TrayName) -> Set<Barcode> {
 }
 
 // Staff who go to this place find the barcode there, or find that it's not on the tray's list.
-spec fn is_at(tray: Tray, number: Int?, barcode: Barcode) -> Bool {
-  match number {
-    some(n) => 1 <= n <= tray.scans.size and tray.scans[n - 1] == :code(barcode)
-    none => tray.copies.has(barcode) and not tray.scans.has(:code(barcode))
+spec fn is_at(tray: Tray, spot: Spot, barcode: Barcode) -> Bool {
+  pulls = count_pulls(tray.corrections, barcode)
+  match spot {
+    :envelope(n) => 1 <= n <= tray.scans.size and tray.scans[n - 1] == :code(barcode)
+    :pulled(n) => 1 <= n <= pulls
+    :only_seen => tray.copies.has(barcode) and not tray.scans.has(:code(barcode)) and pulls == 0
   }
 }
 
@@ -170,7 +177,7 @@ pub fn Ledger.places(self, barcodes: Set<Barcode>) -> Places {
     names(result, barcode, place)
       == (barcodes.has(barcode)
         and @trays.get(place.tray) is some(tray)
-        and is_at(tray, place.number, barcode))
+        and is_at(tray, place.spot, barcode))
   }
 
   var found: Places = Map()
@@ -186,7 +193,7 @@ pub fn Ledger.places(self, barcodes: Set<Barcode>) -> Places {
         == (barcodes.has(barcode)
           and not _rest.has(place.tray)
           and @trays.get(place.tray) is some(done)
-          and is_at(done, place.number, barcode))
+          and is_at(done, place.spot, barcode))
     }
 
     add_listed(name, tray, barcodes, edit found)
@@ -207,8 +214,8 @@ fn add_listed(name: TrayName, tray: Tray, barcodes: Set<Barcode>, edit found: Pl
       == (names(old found, barcode, place)
         or (barcodes.has(barcode)
           and place.tray == name
-          and place.number is not none
-          and is_at(tray, place.number, barcode)))
+          and place.spot is :envelope(_)
+          and is_at(tray, place.spot, barcode)))
   }
 
   for at, scan in tray.scans {
@@ -223,13 +230,13 @@ fn add_listed(name: TrayName, tray: Tray, barcodes: Set<Barcode>, edit found: Pl
         == (names(old found, barcode, place)
           or (barcodes.has(barcode)
             and place.tray == name
-            and place.number is some(n)
+            and place.spot is :envelope(n)
             and n <= at
-            and is_at(tray, place.number, barcode)))
+            and is_at(tray, place.spot, barcode)))
     }
 
     if scan is :code(barcode) and barcodes.has(barcode) {
-      found.get_or_insert(barcode, []).push(Place { tray: name, number: at + 1 })
+      found.get_or_insert(barcode, []).push(Place { tray: name, spot: :envelope(at + 1) })
     }
   }
 }
@@ -237,7 +244,9 @@ fn add_listed(name: TrayName, tray: Tray, barcodes: Set<Barcode>, edit found: Pl
 fn add_unlisted(name: TrayName, tray: Tray, barcodes: Set<Barcode>, edit found: Places) {
   claim every barcode: Barcode {
     found.has(barcode)
-      == ((old found).has(barcode) or (barcodes.has(barcode) and tray.copies.get(barcode) == 0))
+      == ((old found).has(barcode)
+        or (barcodes.has(barcode)
+          and (tray.copies.get(barcode) == 0 or tray.pulled_copies(barcode) > 0)))
   }
 
   claim every barcode: Barcode, place: Place {
@@ -245,8 +254,8 @@ fn add_unlisted(name: TrayName, tray: Tray, barcodes: Set<Barcode>, edit found: 
       == (names(old found, barcode, place)
         or (barcodes.has(barcode)
           and place.tray == name
-          and place.number is none
-          and tray.copies.get(barcode) == 0))
+          and place.spot is not :envelope(_)
+          and is_at(tray, place.spot, barcode)))
   }
 
   for barcode, count in tray.copies {
@@ -256,14 +265,20 @@ fn add_unlisted(name: TrayName, tray: Tray, barcodes: Set<Barcode>, edit found: 
           or (barcodes.has(code)
             and not _rest.has(code)
             and place.tray == name
-            and place.number is none
-            and tray.copies.get(code) == 0))
+            and place.spot is not :envelope(_)
+            and is_at(tray, place.spot, code)))
     }
 
-    if count == 0 and barcodes.has(barcode) {
-      found.get_or_insert(barcode, []).push(Place { tray: name, number: none })
+    pulled = tray.pulled_copies(barcode)
+    if (count == 0 or pulled > 0) and barcodes.has(barcode) {
+      found.get_or_insert(barcode, []).append(unlisted_places(name, pulled))
     }
   }
+}
+
+fn unlisted_places(name: TrayName, pulled: Int) -> List<Place> {
+  if pulled == 0 { return [Place { tray: name, spot: :only_seen }] }
+  List.filled_by(pulled, i => Place { tray: name, spot: :pulled(i + 1) })
 }
 
 // This ledger is `start` with these events applied to one tray, and no other change.

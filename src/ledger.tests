@@ -11,8 +11,9 @@ test "a barcode is flagged in two trays or twice in one, and unreadable envelope
   expect ledger.duplicates() == Set.of(["A", "B"])
   expect ledger.duplicates_in("T2") == Set.of(["A"])
   expect ledger.other_trays("T2", "A") == ["T1"] and ledger.other_trays("T1", "B").is_empty()
-  expect ledger.places(Set.of(["A"]))
-    == Map.of_pairs([("A", [Place { tray: "T1", number: 1 }, Place { tray: "T2", number: 3 }])])
+  expect ledger.places(Set.of(["A"])) == Map.of_pairs([
+    ("A", [Place { tray: "T1", spot: :envelope(1) }, Place { tray: "T2", spot: :envelope(3) }]),
+  ])
 }
 
 test "a rescan isn't a duplicate, even after a restart" {
@@ -32,8 +33,9 @@ test "a barcode that was read only before a restart still flags another tray's" 
   ledger.apply("T1", :restarted)
   ledger.count("T1", "?")
   ledger.count("T2", "A")
-  expect ledger.places(ledger.duplicates())
-    == Map.of_pairs([("A", [Place { tray: "T1", number: none }, Place { tray: "T2", number: 1 }])])
+  expect ledger.places(ledger.duplicates()) == Map.of_pairs([
+    ("A", [Place { tray: "T1", spot: :only_seen }, Place { tray: "T2", spot: :envelope(1) }]),
+  ])
 }
 
 expect TrayName.of("north-7_b") is not none

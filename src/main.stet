@@ -27,6 +27,8 @@ type Command =
   | insert(folder: cli.File, tray: TrayName, number: Number, code: cli.AnyText)
   // remove extra scans, which have no envelopes behind them
   | remove(folder: cli.File, tray: TrayName, first: Number, last: Number)
+  // take a real envelope out of a tray
+  | pull(folder: cli.File, tray: TrayName, number: Number)
   | corrections(folder: cli.File, tray: TrayName)  // print a tray's corrections, oldest first
   | list(folder: cli.File, tray: TrayName)         // print a tray's envelopes in order
   | duplicates(folder: cli.File)                   // print the duplicates in all the trays
@@ -156,6 +158,7 @@ fn run(command: Command) -> u8 {
     :insert(folder, name, number, code) =>
       correct(folder.path(), name, :insert(number, typed_scan(code)))
     :remove(folder, name, first, last) => correct(folder.path(), name, :remove(first, last))
+    :pull(folder, name, number) => correct(folder.path(), name, :pull(number))
     :corrections(folder, name) =>
       io.write_stdout(report.corrections(open_with_tray(folder.path(), name).ledger.tray(name)))
     :list(folder, name) =>

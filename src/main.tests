@@ -545,6 +545,132 @@ test "a code is read like a scanner's line, unless it's no envelope or is garble
   })
 }
 
+test "a pulled envelope stays a copy, even after a restart" with scenarios {
+  with_intake(() => {
+    _ = feed("T1", "A A ? B C")
+    for label in ["A", "A", "?", "B"] {
+      expect run_command("pull d T1 1").stdout.starts_with("pulled 1 {label}\ntray T1 is open: ")
+    }
+
+    expect run_command("restart d T1").exit_code == 0
+    expect feed("T1", "B C").stdout
+      .contains("counted 1 B DUPLICATE: 2 times in this tray\ncounted 2 C\n")
+    expect run_command("close d T1 2").stdout == """
+      tray T1 is closed: 2 envelopes, 2 readable and 0 unreadable
+      correction: pulled 1 A
+      correction: pulled 1 A
+      correction: pulled 1 ?
+      correction: pulled 1 B
+      correction: restarted
+      seen but not on the list: A
+      DUPLICATE B: tray T1 envelope 1, tray T1 (pulled)
+      DUPLICATE A: tray T1 (pulled), tray T1 (pulled)
+
+      """
+  })
+}
+
+test "a tray in older records is corrected in each way, resumed and closed" with scenarios {
+  with_intake(() => {
+    write_file(
+      "d/journal",
+      """
+        intake journal 1
+        9c59f695 \{"at":"2027-01-07T22:18:49.682832Z","tray":"T0","events":[\{"counted":\{"code":"Z"}},\{"counted":\{"code":"A"}}]}
+        c67b3749 \{"at":"2027-01-07T22:18:49.684909Z","tray":"T0","events":[\{"closed":2}]}
+        c9371f83 \{"at":"2027-01-07T22:18:49.688246Z","tray":"T1","events":[\{"counted":\{"code":"X"}}]}
+        c94b99cb \{"at":"2027-01-07T22:18:49.690036Z","tray":"T1","events":["restarted"]}
+        f485e28b \{"at":"2027-01-07T22:18:49.691735Z","tray":"T1","events":[\{"counted":\{"code":"B"}},\{"counted":"unreadable"},\{"counted":\{"code":"C"}},\{"counted":\{"code":"E"}},\{"counted":\{"code":"F"}},\{"counted":\{"code":"G"}},\{"counted":\{"code":"F"}},\{"counted":\{"code":"G"}}]}
+
+        """,
+    )
+
+    expect feed("T1", "E F G H") == CommandResult {
+      exit_code: 1,
+      stdout: """
+        tray T1 has 8 envelopes saved: back up to envelope 4 (E) or earlier, and feed again
+        send JAM before you feed, in case older scans are still waiting
+        held E
+        held F DUPLICATE: 2 times in this tray
+        held G DUPLICATE: 2 times in this tray
+        held H
+        UNSURE: the refeed doesn't match the end of the saved list
+        not counting: back up to envelope 4 (E) or earlier, send JAM, and feed again
+        if the list is wrong, stop and correct it: it ends 4 E, 5 F, 6 G, 7 F, 8 G
+        tray T1 is open: 8 envelopes, 7 readable and 1 unreadable
+
+        """,
+    }
+
+    expect run_command("remove d T1 7 8") == CommandResult {
+      stdout: """
+        removed 7 F
+        removed 8 G
+        tray T1 is open: 6 envelopes, 5 readable and 1 unreadable
+
+        """,
+    }
+
+    expect run_command("key d T1 2 A") == CommandResult {
+      stdout: """
+        keyed 2 ? as A DUPLICATE: seen in tray T0
+        tray T1 is open: 6 envelopes, 6 readable and 0 unreadable
+
+        """,
+    }
+
+    expect run_command("insert d T1 4 B") == CommandResult {
+      stdout: """
+        inserted 4 B DUPLICATE: 2 times in this tray
+        tray T1 is open: 7 envelopes, 7 readable and 0 unreadable
+
+        """,
+    }
+
+    expect run_command("pull d T1 1") == CommandResult {
+      stdout: "pulled 1 B\ntray T1 is open: 6 envelopes, 6 readable and 0 unreadable\n",
+    }
+
+    expect feed("T1", "E F G H ? NOREAD B") == CommandResult {
+      stdout: """
+        tray T1 has 6 envelopes saved: back up to envelope 4 (E) or earlier, and feed again
+        send JAM before you feed, in case older scans are still waiting
+        held E
+        held F
+        lined up: the refeed began at envelope 4
+        rescan 4 E
+        rescan 5 F
+        rescan 6 G
+        counted 7 H
+        counted 8 ?
+        counted 9 ?
+        counted 10 B DUPLICATE: 3 times in this tray
+        tray T1 is open: 10 envelopes, 8 readable and 2 unreadable
+
+        """,
+    }
+
+    expect run_command("close d T1 10") == CommandResult {
+      stdout: """
+        tray T1 is closed: 10 envelopes, 8 readable and 2 unreadable
+        unreadable at: 8, 9
+        correction: restarted
+        correction: removed 7 F
+        correction: removed 8 G
+        correction: keyed 2 ? as A
+        correction: inserted 4 B
+        correction: pulled 1 B
+        seen but not on the list: X
+        DUPLICATE A: tray T0 envelope 2, tray T1 envelope 1
+        DUPLICATE B: tray T1 envelope 3, tray T1 envelope 10, tray T1 (pulled)
+
+        """,
+    }
+
+    expect_refusal("key d T1 8 K", "that tray is already closed")
+  })
+}
+
 fn expect_refusal(command: Str, reason: Str) {
   saved = read_file("d/journal")
   expect run_command(command) == CommandResult { exit_code: 1, stderr: "intake: {reason}\n" }
@@ -552,7 +678,7 @@ fn expect_refusal(command: Str, reason: Str) {
 }
 
 fn each_correction() -> Text {
-  each("key d T1 1 K", "insert d T1 1 K", "remove d T1 1 1", "remove d T1 1 2")
+  each("key d T1 1 K", "insert d T1 1 K", "remove d T1 1 2", "pull d T1 1")
 }
 
 test "a tray that's unknown, being scanned or closed isn't corrected" with scenarios {
@@ -588,7 +714,10 @@ test "a number that's out of range is refused, and a malformed one is a wrong co
       expect_refusal("remove d T1 {numbers}", out_of_range)
     }
 
-    for command in ["key d T1 0 K", "key d T1 4 K", "insert d T1 0 K", "insert d T1 5 K"] {
+    for command in [
+      "key d T1 0 K", "key d T1 4 K", "insert d T1 0 K", "insert d T1 5 K", "pull d T1 0",
+      "pull d T1 4",
+    ] {
       expect_refusal(command, out_of_range)
     }
 
@@ -597,6 +726,7 @@ test "a number that's out of range is refused, and a malformed one is a wrong co
       for command in [
         "key d T1 {number} K",
         "insert d T1 {number} K",
+        "pull d T1 {number}",
         "remove d T1 {number} 1",
         "remove d T1 1 {number}",
       ] {

@@ -69,6 +69,7 @@ fn entry_lines(entry: Entry, prefix: Str, label_typed: fn(Scan) -> Text) -> Text
       for i, scan in scans { text += "{prefix}removed {first + i} {scan.label()}\n" }
       text
     }
+    :pulled(number, scan) => "{prefix}pulled {number} {scan.label()}\n"
     :restarted => "{prefix}restarted\n"
   }
 }
@@ -87,7 +88,7 @@ pub fn receipt(ledger: Ledger, name: TrayName) -> Text {
   tray = ledger.tray(name)
   var text = tally(name, tray) + unreadable_line(tray) + corrections(tray)
   for barcode, count in tray.copies {
-    if count == 0 { text += "seen but not on the list: {barcode}\n" }
+    if count == tray.pulled_copies(barcode) { text += "seen but not on the list: {barcode}\n" }
   }
 
   text + duplicate_lines(ledger, ledger.duplicates_in(name))
@@ -137,8 +138,11 @@ fn duplicate_line(barcode: Barcode, places: [Place]) -> Text {
 }
 
 fn describe_place(place: Place) -> Text {
-  number = place.number else return "tray {place.tray} (seen but not on its list)"
-  "tray {place.tray} envelope {number}"
+  match place.spot {
+    :envelope(number) => "tray {place.tray} envelope {number}"
+    :pulled(_) => "tray {place.tray} (pulled)"
+    :only_seen => "tray {place.tray} (seen but not on its list)"
+  }
 }
 
 // Tells the operator where to feed from, at the start and after a jam.

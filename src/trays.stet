@@ -18,12 +18,14 @@ pub type Correction =
   | key(number: Int, scan: Scan)
   | insert(number: Int, scan: Scan)
   | remove(first: Int, last: Int)
+  | pull(number: Int)
 
 // What a correction or a restart did, for the tray's record.
 pub type Entry =
   | keyed(number: Int, was: Scan, now: Scan)
   | inserted(number: Int, scan: Scan)
   | removed(first: Int, scans: List<Scan>)
+  | pulled(number: Int, scan: Scan)
   | restarted
 
 pub table Refusal   | message: LogLine {
@@ -35,11 +37,13 @@ pub table Refusal   | message: LogLine {
   nothing_to_key    | "that's what the list already has there"
 }
 
-// `copies` has every barcode that was ever seen in this tray, and how many of `scans` have it. That
-// is 0 for one that was only held, was corrected away, or was only read before a restart.
+// `copies` has every barcode that was ever seen in this tray, and how many envelopes have it, on
+// the list or pulled from it. That is 0 for one that was only held, was replaced or removed, or was
+// only read before a restart. `pulled` has how many of those copies were pulled.
 pub type Tray {
   pub readonly scans: List<Scan> = [],
   pub readonly copies: Map<Barcode, Int> = Map(),
+  pulled: Map<Barcode, Int> = Map(),
   pub readonly corrections: List<Entry> = [],
   pub readonly hand_count: Size? = none,
 }
@@ -47,15 +51,23 @@ pub type Tray {
     @scans.count(scan => scan is :code(_)) + @scans.count(scan => scan is :unreadable) == total
   }
   claim every barcode: Barcode {
-    (@copies.get(barcode) else 0) == @scans.count(scan => scan == :code(barcode))
+    (@copies.get(barcode) else 0)
+      == @scans.count(scan => scan == :code(barcode)) + count_pulls(@corrections, barcode)
   }
+  claim every barcode: Barcode {
+    (@pulled.get(barcode) else 0) == count_pulls(@corrections, barcode)
+  }
+
+pub spec fn count_pulls(entries: [Entry], barcode: Barcode) -> Int {
+  entries.count(entry => entry is :pulled(_, scan) and scan == :code(barcode))
+}
 
 pub spec fn shows(event: Event, barcode: Barcode) -> Bool {
   match event {
     :counted(scan) | :held(scan) => scan == :code(barcode)
     :corrected(:key(_, scan)) | :corrected(:insert(_, scan)) => scan == :code(barcode)
     :aligned(_, fed) => fed.has(:code(barcode))
-    :restarted | :closed(_) | :corrected(:remove(_, _)) => false
+    :restarted | :closed(_) | :corrected(:remove(_, _)) | :corrected(:pull(_)) => false
   }
 }
 
@@ -88,6 +100,7 @@ spec fn Correction.fits(self, list: [Scan]) -> Bool {
     :key(number, scan) => 1 <= number <= list.size and list[number - 1] != scan
     :insert(number, _) => 1 <= number <= list.size + 1
     :remove(first, last) => 1 <= first <= last <= list.size
+    :pull(number) => 1 <= number <= list.size
   }
 }
 
@@ -104,6 +117,8 @@ spec fn Tray.is_corrected(self, was: Tray, correction: Correction) -> Bool {
         and entry == :inserted(number, scan)
       :remove(first, last) => @scans == list[..first - 1] + list[last..]
         and entry == :removed(first, list[first - 1..last])
+      :pull(number) =>
+        @scans == list[..number - 1] + list[number..] and entry == :pulled(number, list[number - 1])
     }
 }
 
@@ -138,6 +153,7 @@ pub fn Tray.new() -> Tray {
 pub fn Tray.is_closed(self) -> Bool { @hand_count is not none }
 pub fn Tray.readable(self) -> Int { @scans.count(scan => scan is :code(_)) }
 pub fn Tray.unreadable(self) -> Int { @scans.count(scan => scan is :unreadable) }
+pub fn Tray.pulled_copies(self, barcode: Barcode) -> Int { @pulled.get(barcode) else 0 }
 
 // This is the only way to change a tray.
 pub fn Tray.apply(edit self, event: Event) {
@@ -155,6 +171,7 @@ pub fn Tray.apply(edit self, event: Event) {
     :corrected(:key(number, scan)) => @key(number, scan)
     :corrected(:insert(number, scan)) => @insert(number, scan)
     :corrected(:remove(first, last)) => @remove(first, last)
+    :corrected(:pull(number)) => @pull(number)
   }
 }
 
@@ -225,7 +242,7 @@ fn Tray.restart(edit self) {
   proved require @hand_count is none
 
   @scans.clear()
-  for _, edit count in @copies { count = 0 }
+  for barcode, edit count in @copies { count = @pulled.get(barcode) else 0 }
   @corrections.push(:restarted)
 }
 
@@ -264,6 +281,17 @@ fn Tray.remove(edit self, first: Int, last: Int) {
   }
 
   @corrections.push(:removed(first, removed))
+}
+
+// The envelope is real, so it stays among the copies.
+fn Tray.pull(edit self, number: Int) {
+  proved require @hand_count is none
+
+  if number < 1 or number > @scans.size { fail Refusal.out_of_range }
+
+  scan = @scans.remove(number - 1)
+  if scan is :code(barcode) { @pulled.increment(barcode) }
+  @corrections.push(:pulled(number, scan))
 }
 
 fn Tray.close(edit self, hand_count: Size) {
