@@ -1,7 +1,11 @@
 # Notes
 
 ## Open questions
-None.
+- **Should `corrections` print when it can't sync the journal?** It has to work whenever `list`
+  does, and what it shows has to survive a power cut (rule 9). A killed command can leave a line
+  that isn't on the disk yet, so `corrections` syncs first. If it can't, as on a failing disk or for
+  a user who may only read, it prints all the same and exits with 0, but warns on standard error
+  that they may not be on the disk. The alternative is to refuse.
 
 ## Rules that must always hold
 1. An envelope that's fed again is counted once.
@@ -49,6 +53,6 @@ None.
 - A `JAM` gives up the scans held before it, so a scan that ends right after one exits with 0.
 - A run that's suspended while it writes the journal holds up all the others until it goes on or
   ends.
-- A sync that fails or is killed leaves a file named `syncing.N` in the folder. The next change then
-  replaces the journal with a fresh copy, and needs room for it. So whoever makes changes has to be
-  able to write the folder, as well as the journal.
+- A sync that fails or is killed leaves a file named `syncing.N` in the folder. The next change or
+  `corrections` then replaces the journal with a fresh copy, and needs room for it. So whoever makes
+  changes has to be able to write the folder, as well as the journal.

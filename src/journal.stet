@@ -86,6 +86,15 @@ pub fn Journal.change<E>(edit self, name: TrayName, decide: fn(edit Draft) fails
   @bookmark = log.into_bookmark()
 }
 
+// Puts all that has been read on the disk, since a run that was killed may have left its line
+// unsynced.
+pub fn Journal.make_durable(self) {
+  claim if succeeds { last io.Appender.sync returned _ }
+
+  var log = take_turn(@folder, none)
+  sync(@folder, edit log)
+}
+
 // What a failed sync leaves in the file still reads back, but no later sync saves it. So a marker
 // stays behind unless the sync succeeds, and the next turn then writes the file afresh. A power cut
 // may lose the marker, but it also clears away those bytes.

@@ -142,6 +142,19 @@ fn correct(folder: Path, name: TrayName, correction: Correction) {
   io.write_stdout(text + report.tally(name, intake.ledger.tray(name)))
 }
 
+// Staff go by this after a crash, so what it shows has to last. But like `list`, it also has to
+// work on records that can't be written.
+fn show_corrections(folder: Path, name: TrayName) {
+  intake = open_with_tray(folder, name)
+  tray = intake.ledger.tray(name)
+  if tray.corrections.is_empty() { return }
+  intake.make_durable() catch e {
+    Log.line("intake: couldn't make sure that these corrections are on the disk: {e}")
+  }
+
+  io.write_stdout(report.corrections(tray))
+}
+
 // A barcode may start with a dash, which only an AnyText lets through.
 fn typed_scan(code: cli.AnyText) -> Scan {
   scans.parse_typed(code.text())
@@ -159,8 +172,7 @@ fn run(command: Command) -> u8 {
       correct(folder.path(), name, :insert(number, typed_scan(code)))
     :remove(folder, name, first, last) => correct(folder.path(), name, :remove(first, last))
     :pull(folder, name, number) => correct(folder.path(), name, :pull(number))
-    :corrections(folder, name) =>
-      io.write_stdout(report.corrections(open_with_tray(folder.path(), name).ledger.tray(name)))
+    :corrections(folder, name) => show_corrections(folder.path(), name)
     :list(folder, name) =>
       io.write_stdout(report.list(open_with_tray(folder.path(), name).ledger.tray(name)))
     :duplicates(folder) =>

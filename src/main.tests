@@ -780,6 +780,69 @@ test "what was shown as counted survives, and a refeed then finishes the tray" w
   })
 }
 
+fn list_and_record() -> Text {
+  run_command("list d T1").stdout + run_command("corrections d T1").stdout
+}
+
+test "a correction happens whole or not at all, and survives once it's shown" with scenarios {
+  set_time_limit(120s)
+  (command, corrected) = each(
+    ("key d T1 2 K", "1 A\n2 K\n3 C\ncorrection: keyed 2 B as K\n"),
+    ("insert d T1 2 K", "1 A\n2 K\n3 B\n4 C\ncorrection: inserted 2 K\n"),
+    ("remove d T1 1 2", "1 C\ncorrection: removed 1 A\ncorrection: removed 2 B\n"),
+    ("pull d T1 2", "1 A\n2 C\ncorrection: pulled 2 B\n"),
+  )
+
+  with_intake(() => {
+    _ = feed("T1", "A B C")
+    shown = simulate(() => run_command(command).stdout) + run_command("corrections d T1").stdout
+    power_loss()
+    saved = list_and_record()
+    expect saved == corrected or (shown.is_empty() and saved == "1 A\n2 B\n3 C\n")
+  })
+}
+
+test "the corrections are shown with a warning if the journal can't be synced" with scenarios {
+  with_intake(() => {
+    _ = feed("T1", "A B")
+    expect run_command("pull d T1 1").exit_code == 0
+    scenarios.main_host().edit_disk(disk => { disk.syncs_before_failure = 0 })
+    shown = run_command("corrections d T1")
+    expect shown.exit_code == 0 and shown.stdout == "correction: pulled 1 A\n"
+    expect shown.stderr.contains("couldn't make sure that these corrections are on the disk")
+  })
+}
+
+test "the corrections can be read while their tray is being scanned" with scenarios {
+  with_intake(() => {
+    _ = feed("T1", "A")
+    expect run_command("remove d T1 1 1").exit_code == 0
+    scanner = start_command("scan d T1")
+    for at, word in ["A", "B"] {
+      scanner.type_text("{word}\n")
+      expect becomes_true(1s, () => scanner.stdout().contains("counted {at + 1} {word}\n"))
+      expect run_command("corrections d T1")
+        == CommandResult { stdout: "correction: removed 1 A\n" }
+    }
+  })
+}
+
+test "a correction and another command act as if one ran after the other" with scenarios {
+  set_time_limit(120s)
+  first = each_correction()
+  second = each("pull d T1 1", "close d T1 3", "key d T2 1 K", "corrections d T1")
+  with_intake(() => {
+    _ = feed("T1", "A B C")
+    _ = feed("T2", "A D")
+    check_concurrent(
+      first,
+      second,
+      reads: ["list d T1", "corrections d T1", "duplicates d"],
+      busy: ["in use"],
+    )
+  })
+}
+
 test "two commands at once act as if one ran after the other" with scenarios {
   set_time_limit(120s)
   commands = ["close d T1 3", "restart d T1", "close d T2 2", "duplicates d"]
