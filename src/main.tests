@@ -972,3 +972,60 @@ test "three recorders that keep jamming show what's really in their trays" (seed
     expect duplicates.lines().sorted().join("\n") == flags.keys().sorted().join("\n")
   })
 }
+
+// There are few barcodes, so that most have twins. Some numbers are out of range.
+test "drawn corrections print and leave what a plain model does" (seed: u32) with scenarios {
+  set_time_limit(120s)
+  with_intake(() => {
+    var rng = random.new(seed), center = Center.new(2)
+    for round in 0..20 {
+      tray = round % 2
+      if center.lists[tray].is_empty() {
+        words = List.filled_by(1 + rng.below(6), _ => drawn_word(edit rng))
+        lines = center.pass(tray, 0, words, 0) + [center.tally(tray, "open")]
+        expect feed("T{tray}", words.join(" ")).stdout.lines()[1..].join("\n") == lines.join("\n")
+      }
+
+      correct_at_random(tray, edit center, edit rng)
+    }
+
+    for tray, list in center.lists {
+      listed = run_command("list d T{tray}").stdout
+      expect listed == List.filled_by(list.size, at => "{at + 1} {list[at]}\n").join("")
+      record = run_command("corrections d T{tray}").stdout
+      expect record.lines().join("\n") == center.records[tray].join("\n")
+      receipt = run_command("close d T{tray} {list.size}").stdout
+      expect receipt.contains(record)
+      expect receipt.lines().sorted().join("\n") == center.receipt(tray).join("\n")
+    }
+  })
+}
+
+fn drawn_word(edit rng: random.Rng) -> Text {
+  if rng.below(6) == 0 { "?" } else { "E{rng.below(9)}" }
+}
+
+fn correct_at_random(tray: Int, edit center: Center, edit rng: random.Rng) {
+  if rng.below(10) == 0 {
+    expect run_command("restart d T{tray}").exit_code == 0
+    center.restart(tray)
+    return
+  }
+
+  number = rng.below(center.lists[tray].size + 3)
+  last = max(number - 1 + rng.below(4), 0)
+  word = drawn_word(edit rng)
+  (command, lines) = match rng.below(4) {
+    0 => ("key d T{tray} {number} '{word}'", center.key(tray, number, word))
+    1 => ("insert d T{tray} {number} '{word}'", center.insert(tray, number, word))
+    2 => ("remove d T{tray} {number} {last}", center.remove(tray, number, last))
+    else => ("pull d T{tray} {number}", center.pull(tray, number))
+  }
+
+  shown = run_command(command)
+  if lines.is_empty() {
+    expect shown.exit_code == 1 and shown.stdout == ""
+  } else {
+    expect shown == CommandResult { stdout: "{lines.join("\n")}\n{center.tally(tray, "open")}\n" }
+  }
+}

@@ -5,12 +5,13 @@
 pub type Center {
   pub readonly lists: List<List<Text>>,
   seen: Map<Int, Set<Text>>,
-  records: List<List<Text>>,
+  pulled: List<List<Text>>,
+  pub readonly records: List<List<Text>>,
 }
 
 pub fn Center.new(trays: Size) -> Center {
   empty = List.filled(trays, List<Text>())
-  Center { lists: empty, seen: Map(), records: empty }
+  Center { lists: empty, seen: Map(), pulled: empty, records: empty }
 }
 
 // Some barcodes are in two trays, and some are twice in one. No two pairs in a tray are equally far
@@ -27,7 +28,7 @@ fn Center.label(self, tray: Int, word: Str) -> Text {
     if other != tray and seen.has(word) { warnings.push("seen in tray T{other}") }
   }
 
-  copies = @lists[tray].count(listed => listed == word)
+  copies = (@lists[tray] + @pulled[tray]).count(envelope => envelope == word)
   if copies > 1 { warnings.push("{copies} times in this tray") }
   if warnings.is_empty() { word } else { "{word} DUPLICATE: {warnings.join(", ")}" }
 }
@@ -84,6 +85,46 @@ pub fn Center.restart(edit self, tray: Int) {
   @records[tray].push("correction: restarted")
 }
 
+// Each correction returns its lines, without the tally. It has none if it's refused.
+pub fn Center.key(edit self, tray: Int, number: Int, word: Str) -> List<Text> {
+  was = @lists[tray].get(number - 1) else return []
+  if was == word { return [] }
+  action = "keyed {number} {was} as"
+  @lists[tray][number - 1] = word
+  @note_typed(tray, action, word)
+}
+
+pub fn Center.insert(edit self, tray: Int, number: Int, word: Str) -> List<Text> {
+  if number == 0 or number > @lists[tray].size + 1 { return [] }
+  @lists[tray].insert(number - 1, word)
+  @note_typed(tray, "inserted {number}", word)
+}
+
+fn Center.note_typed(edit self, tray: Int, action: Str, word: Str) -> List<Text> {
+  @see(tray, word)
+  @records[tray].push("correction: {action} {word}")
+  ["{action} {@label(tray, word)}"]
+}
+
+pub fn Center.remove(edit self, tray: Int, first: Int, last: Int) -> List<Text> {
+  if first == 0 or last > @lists[tray].size { return [] }
+  var lines = List<Text>()
+  for number in first..=last {
+    lines.push("removed {number} {@lists[tray].remove(first - 1)}")
+  }
+
+  @records[tray].append(lines.map(line => "correction: {line}"))
+  lines
+}
+
+pub fn Center.pull(edit self, tray: Int, number: Int) -> List<Text> {
+  if number == 0 or number > @lists[tray].size { return [] }
+  word = @lists[tray].remove(number - 1)
+  @pulled[tray].push(word)
+  @records[tray].push("correction: pulled {number} {word}")
+  ["pulled {number} {word}"]
+}
+
 fn Center.places(self, barcode: Str) -> List<Text> {
   var places = List<Text>()
   for tray, seen in @seen {
@@ -92,7 +133,11 @@ fn Center.places(self, barcode: Str) -> List<Text> {
       if word == barcode { places.push("tray T{tray} envelope {at + 1}") }
     }
 
-    if seen.has(barcode) and not list.has(barcode) {
+    for word in @pulled[tray] {
+      if word == barcode { places.push("tray T{tray} (pulled)") }
+    }
+
+    if seen.has(barcode) and not list.has(barcode) and not @pulled[tray].has(barcode) {
       places.push("tray T{tray} (seen but not on its list)")
     }
   }
@@ -100,17 +145,19 @@ fn Center.places(self, barcode: Str) -> List<Text> {
   places
 }
 
-// Returns the lines of a closed tray's receipt, sorted.
-pub fn Center.receipt(self, tray: Int) -> List<Text> {
+pub fn Center.tally(self, tray: Int, state: Str) -> Text {
   list = @lists[tray]
   missed = list.count(word => word == "?")
   total = list.size.with_noun("envelope", "envelopes")
-  var lines: List<Text> = [
-    "tray T{tray} is closed: {total}, {list.size - missed} readable and {missed} unreadable",
-  ]
+  "tray T{tray} is {state}: {total}, {list.size - missed} readable and {missed} unreadable"
+}
 
+// Returns the lines of a closed tray's receipt, sorted.
+pub fn Center.receipt(self, tray: Int) -> List<Text> {
+  list = @lists[tray]
+  var lines: List<Text> = [@tally(tray, "closed")]
   numbers = List.filled_by(list.size, at => at + 1).filter(number => list[number - 1] == "?")
-  if missed > 0 {
+  if not numbers.is_empty() {
     lines.push("unreadable at: {numbers.map(n => "{n}").join(", ")}")
   }
 
