@@ -38,6 +38,19 @@ pub fn Ledger.apply(edit self, name: TrayName, event: Event) {
     fails and identical(@trays.get(name), some(was))
   }
 
+  // Nothing clears the flag of a barcode seen in two trays, and pulling clears no flag at all.
+  claim every barcode: Barcode, one: TrayName, other: TrayName {
+    if one != other and (old self).was_seen(one, barcode) and (old self).was_seen(other, barcode) {
+      @is_duplicate_in(one, barcode)
+    }
+  }
+
+  claim every barcode: Barcode, one: TrayName {
+    if event is :corrected(:pull(_)) and (old self).is_duplicate_in(one, barcode) {
+      @is_duplicate_in(one, barcode)
+    }
+  }
+
   @trays.get_or_insert(name, Tray.new()).apply(event)
 }
 
@@ -246,7 +259,7 @@ fn add_unlisted(name: TrayName, tray: Tray, barcodes: Set<Barcode>, edit found: 
     found.has(barcode)
       == ((old found).has(barcode)
         or (barcodes.has(barcode)
-          and (tray.copies.get(barcode) == 0 or tray.pulled_copies(barcode) > 0)))
+          and (tray.copies.get(barcode) == 0 or count_pulls(tray.corrections, barcode) > 0)))
   }
 
   claim every barcode: Barcode, place: Place {
@@ -277,6 +290,15 @@ fn add_unlisted(name: TrayName, tray: Tray, barcodes: Set<Barcode>, edit found: 
 }
 
 fn unlisted_places(name: TrayName, pulled: Int) -> List<Place> {
+  claim every place: Place {
+    result.has(place)
+      == (place.tray == name and match place.spot {
+        :envelope(_) => false
+        :pulled(n) => 1 <= n <= pulled
+        :only_seen => pulled == 0
+      })
+  }
+
   if pulled == 0 { return [Place { tray: name, spot: :only_seen }] }
   List.filled_by(pulled, i => Place { tray: name, spot: :pulled(i + 1) })
 }

@@ -4,7 +4,7 @@ import io
 import sockets
 import system
 import ./journal { Journal, Trouble }
-import ./ledger { TrayName }
+import ./ledger { Draft, TrayName }
 import ./records { Damaged, TrayTaken }
 import ./report
 import ./scanning
@@ -131,6 +131,12 @@ fn restart(folder: Path, name: TrayName) {
 }
 
 fn correct(folder: Path, name: TrayName, correction: Correction) {
+  // It records just the correction that was asked for, and shows it only once that's on the disk.
+  claim before Draft.record(_, recorded) { recorded == :corrected(correction) }
+  claim before io.write_stdout(_) {
+    Draft.record returned _ and Draft.record.calls.size == 1 and Journal.change returned _
+  }
+
   var intake = open_with_tray(folder, name), text = ""
   _lock = intake.lock_tray(name)
   intake.change(name, (edit draft) => {

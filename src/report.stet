@@ -51,13 +51,14 @@ pub fn list(tray: Tray) -> Text {
 }
 
 pub fn corrections(tray: Tray) -> Text {
-  var text = ""
-  for entry in tray.corrections {
-    text += entry_lines(entry, "correction: ", typed => typed.label())
-  }
+  claim result.bytes == tray.corrections.flat_map(entry => record_lines(entry).bytes)
 
+  var text = ""
+  for entry in tray.corrections { text += record_lines(entry) }
   text
 }
+
+fn record_lines(entry: Entry) -> Text { entry_lines(entry, "correction: ", typed => typed.label()) }
 
 // A command and the record both print these, so they can't disagree.
 fn entry_lines(entry: Entry, prefix: Str, label_typed: fn(Scan) -> Text) -> Text {
@@ -84,6 +85,8 @@ pub fn receipt(ledger: Ledger, name: TrayName) -> Text {
   claim every barcode: Barcode {
     if ledger.is_duplicate_in(name, barcode) { lists_duplicate(result, barcode) }
   }
+
+  claim result.bytes.contains(corrections(ledger.tray(name)).bytes)
 
   tray = ledger.tray(name)
   var text = tally(name, tray) + unreadable_line(tray) + corrections(tray)

@@ -153,7 +153,12 @@ pub fn Tray.new() -> Tray {
 pub fn Tray.is_closed(self) -> Bool { @hand_count is not none }
 pub fn Tray.readable(self) -> Int { @scans.count(scan => scan is :code(_)) }
 pub fn Tray.unreadable(self) -> Int { @scans.count(scan => scan is :unreadable) }
-pub fn Tray.pulled_copies(self, barcode: Barcode) -> Int { @pulled.get(barcode) else 0 }
+
+pub fn Tray.pulled_copies(self, barcode: Barcode) -> Int {
+  claim result == count_pulls(@corrections, barcode)
+
+  @pulled.get(barcode) else 0
+}
 
 // This is the only way to change a tray.
 pub fn Tray.apply(edit self, event: Event) {
@@ -242,8 +247,17 @@ fn Tray.restart(edit self) {
   proved require @hand_count is none
 
   @scans.clear()
-  for barcode, edit count in @copies { count = @pulled.get(barcode) else 0 }
+  keep_only_pulled(edit @copies, @pulled)
   @corrections.push(:restarted)
+}
+
+fn keep_only_pulled(edit copies: Map<Barcode, Int>, pulled: Map<Barcode, Int>) {
+  claim every barcode: Barcode {
+    copies.get(barcode)
+      == if (old copies).has(barcode) { some(pulled.get(barcode) else 0) } else { none }
+  }
+
+  for barcode, edit count in copies { count = pulled.get(barcode) else 0 }
 }
 
 fn Tray.key(edit self, number: Int, scan: Scan) {
