@@ -89,12 +89,20 @@ pub fn receipt(ledger: Ledger, name: TrayName) -> Text {
   claim result.bytes.contains(corrections(ledger.tray(name)).bytes)
 
   tray = ledger.tray(name)
-  var text = tally(name, tray) + unreadable_line(tray) + corrections(tray)
+  tally(name, tray)
+    + unreadable_line(tray)
+    + corrections(tray)
+    + unlisted_lines(tray)
+    + duplicate_lines(ledger, ledger.duplicates_in(name))
+}
+
+fn unlisted_lines(tray: Tray) -> Text {
+  var text = ""
   for barcode, count in tray.copies {
     if count == tray.pulled_copies(barcode) { text += "seen but not on the list: {barcode}\n" }
   }
 
-  text + duplicate_lines(ledger, ledger.duplicates_in(name))
+  text
 }
 
 fn unreadable_line(tray: Tray) -> Text {
