@@ -48,6 +48,26 @@ test "a real journal, with each kind of event, replays" {
   expect ledger.other_trays("T2", "X") == ["T1"]
 }
 
+test "a real journal, with each kind of correction, replays" {
+  ledger = replayed("""
+    intake journal 1
+    caca5d89 \{"at":"2027-01-07T22:42:58.497355Z","tray":"T1","events":[\{"counted":\{"code":"A"}},\{"counted":"unreadable"},\{"counted":\{"code":"C"}},\{"counted":\{"code":"C"}}]}
+    d78328da \{"at":"2027-01-07T22:42:58.499589Z","tray":"T1","events":[\{"corrected":\{"key":[2,\{"code":"B"}]}}]}
+    7d896dfd \{"at":"2027-01-07T22:42:58.502058Z","tray":"T1","events":[\{"corrected":\{"insert":[5,"unreadable"]}}]}
+    99f758b4 \{"at":"2027-01-07T22:42:58.503510Z","tray":"T1","events":[\{"corrected":\{"remove":[3,4]}}]}
+    348fb766 \{"at":"2027-01-07T22:42:58.504756Z","tray":"T1","events":[\{"corrected":\{"pull":1}}]}
+
+    """)
+
+  expect ledger.tray("T1").scans == scans_of("B ?")
+  expect ledger.tray("T1").corrections == [
+    :keyed(2, :unreadable, :code("B")),
+    :inserted(5, :unreadable),
+    :removed(3, scans_of("C C")),
+    :pulled(1, :code("A")),
+  ]
+}
+
 test "a journal that's cut anywhere replays up to its last whole line" {
   whole = sample()
   for size in header.size..=whole.size {

@@ -17,6 +17,18 @@ test "$(grep -c '^held ' shown)" = 1000000
 test "$(grep -c '^not counting' shown)" = 1
 tail -n 1 shown | grep -qx 'tray T1 is open: 3 envelopes, 3 readable and 0 unreadable'
 
+# As many are corrected at the front of their tray, and then all removed.
+"$PROGRAM" init mended
+seq 1000000 | "$PROGRAM" scan mended T1 > /dev/null
+"$PROGRAM" key mended T1 1 X > /dev/null
+"$PROGRAM" insert mended T1 1 X > /dev/null
+"$PROGRAM" pull mended T1 1 > /dev/null
+"$PROGRAM" remove mended T1 1 1000000 > shown
+test "$(grep -c '^removed ' shown)" = 1000000
+"$PROGRAM" corrections mended T1 > record
+test "$(wc -l < record)" = 1000003
+"$PROGRAM" close mended T1 0 | grep '^correction: ' | cmp - record
+
 # A scanner reads nothing for a long stretch, so the advice has to reach back by more than that.
 "$PROGRAM" init blind
 { seq 20000 | sed 's/.*/?/'; seq 20001 50000; } | "$PROGRAM" scan blind T1 > /dev/null
