@@ -3,7 +3,8 @@
 Records trays of mail ballot envelopes from a barcode scanner, on Linux. After a jam or a crash, the
 operator backs up by a handful and feeds them again. `intake` lines that refeed up with what it had
 saved, counts each envelope once, and asks for a longer overlap when it's unsure. A tray closes
-against a hand count, and its duplicates are flagged for staff.
+against a hand count, and its duplicates are flagged for staff. Staff can correct an open tray's
+list by hand, and each correction goes on its receipt.
 
 ## Try it
 
@@ -37,8 +38,13 @@ The second scan resumes the tray. It and the close print:
 |-|-|
 | `init FOLDER` | Sets up the records. Use one folder for all of an election's scanners |
 | `scan FOLDER TRAY` | Records or resumes a tray, until the input ends or Ctrl-C |
-| `close FOLDER TRAY HAND-COUNT` | Commits the list if the count is right, and prints its duplicates |
+| `close FOLDER TRAY HAND-COUNT` | Commits the list if the count is right, and prints its receipt |
 | `restart FOLDER TRAY` | Empties an open tray's list, so that all of it can be fed again |
+| `key FOLDER TRAY NUMBER CODE` | Replaces an envelope's barcode |
+| `insert FOLDER TRAY NUMBER CODE` | Adds an envelope as NUMBER, up to one past the end |
+| `remove FOLDER TRAY FIRST LAST` | Removes scans that have no envelopes behind them |
+| `pull FOLDER TRAY NUMBER` | Takes a real envelope off the list |
+| `corrections FOLDER TRAY` | Prints a tray's corrections and restarts, oldest first |
 | `list FOLDER TRAY` | Prints a tray's envelopes in order |
 | `duplicates FOLDER` | Prints the duplicates in all the trays |
 | `status FOLDER` | Prints each tray's counts |
@@ -73,9 +79,39 @@ may get a flag for an envelope that only moved.
 
 The records are one text file, FOLDER/journal, with a checksum on each line. Scans are synced to it
 before they're shown. Several scanners can share it, and each holds a lock on its tray and its
-device. Every command reads all of it, which takes up to about two seconds and 260 MB for a million
+device. Every command reads all of it, which takes up to about two seconds and 280 MB for a million
 envelopes. A long run of unreadable or identical envelopes is slow to line up, and the other
 scanners wait meanwhile: a few seconds for a run of 40,000.
+
+## Correcting a tray
+
+Stop the tray's scan, and find the numbers with `list`. When a refeed doesn't match, `scan` also
+shows the last five saved envelopes.
+
+| Mishap | Mend |
+|-|-|
+| A torn, unreadable or misread barcode | `key` it |
+| An envelope that the scanner missed | `insert` it |
+| A double read, or a handful counted twice after a forgotten `JAM` | `remove` the extra scans |
+| A real envelope that's taken out, such as a duplicate | `pull` it |
+| A list that's too far gone, or too little to line up with | `restart`, and feed the whole tray |
+
+Later envelopes are renumbered. Refeeds, advice and the hand count then go by the corrected list.
+CODE is read like a scanner's line, so `NOREAD` and `'?'` (quoted, for the shell) mean unreadable.
+It can't be `JAM`, blank, or anything but printable ASCII. A correction is refused, and records
+nothing, if the tray is unknown, closed or being scanned, a number is out of range, FIRST is after
+LAST, or it keys what's already there.
+
+A barcode that was typed, replaced, removed or pulled stays seen in its tray. A removed or replaced
+scan is no longer a copy, so removing a double read clears its flag. A pulled envelope stays a copy,
+even after `restart`, and a `DUPLICATE` line gives it as `tray T1 (pulled)`.
+
+**After a crash, look at `corrections` before you repeat a command,** since the same number may now
+name another envelope. It syncs the journal first, and warns if it can't, as for a user who may only
+read the records.
+
+A receipt has the tally, the numbers of any unreadable envelopes, the corrections, the barcodes that
+were seen but aren't on the list, and the duplicates, in that order.
 
 ## Limits
 
@@ -91,8 +127,11 @@ scanners wait meanwhile: a few seconds for a run of 40,000.
 - The advice says "or earlier", but backing up as far as a true duplicate of one of the last
   envelopes can make the refeed ambiguous, as feeding all of `A X B A` does. Nothing is miscounted,
   and `scan` says what to do next.
-- `restart` is the only way to correct a list. Use it when a double read or a wrong barcode keeps
-  every refeed from matching.
+- A pulled envelope that's put back looks like a twin, so it's flagged.
+- Nothing can tell that `remove` or `key` was used on a real twin, which clears its flag in that
+  tray. The receipt still shows the correction.
+- Once a journal has a correction, a build from before these commands reports it as damaged. So
+  update all the scanners that share a folder together.
 - A last journal line that's cut short, or has zeros in it, doesn't stop the program, since a power
   cut leaves those. It's dropped with a message at the next change. So disk damage at the journal's
   end can pass for a power cut, and could reopen a closed tray. Any other damage stops every command
@@ -102,8 +141,8 @@ scanners wait meanwhile: a few seconds for a run of 40,000.
 
 **Counted once.** The last three points suppose that the envelopes keep their order, each pass
 begins at a `JAM` (or at the start of input that needs none) and scans just once every one that it
-goes over, an empty tray is fed from its first envelope, and a barcode is read correctly or not at
-all.
+goes over, an empty tray is fed from its first envelope, a barcode is read correctly or not at
+all, and any correction leaves the list right.
 
 - `scan` accepts a refeed only under the rule above, judged against the list that the tray has at
   that moment, and holds its scans uncounted until then. A refeed that meets the rule when it's
@@ -125,14 +164,24 @@ all.
 
 **Always flagged.**
 
-- A tray remembers each barcode that was recorded for it, even after a restart. The duplicates are
-  exactly the barcodes that were seen in two trays or are twice on one tray's list. A receipt gets
-  exactly those that its tray saw. Their places are exactly the envelopes that list them, and the
-  trays that saw them but don't list them.
+- A tray remembers each barcode that was recorded for it, even after a restart or a correction. The
+  duplicates are exactly the barcodes that were seen in two trays or have two copies in one, listed
+  or pulled. A receipt gets exactly those that its tray saw. Their places are exactly the envelopes
+  that list them, their pulled copies, and the trays that saw them but have neither.
+- No correction clears the flag of a barcode seen in two trays, and pulling clears no flag at all.
 - The text of a receipt, and of `duplicates`, says `DUPLICATE` for each of its duplicates.
 - When `scan` records a barcode that it knows was seen in another tray, what it prints flags that
-  barcode, whether it's counted, held or ends a refeed. A barcode that's in no other tray, and is
-  at most once on this one's list, is labeled with no flag.
+  barcode, whether it's counted, held or ends a refeed. A barcode that's in no other tray, and has
+  at most one copy in this one, is labeled with no flag.
+
+**Corrections.**
+
+- An open tray takes a correction exactly when its numbers fit the list, and it doesn't key what's
+  already there. One that's refused changes nothing. Otherwise it makes just the change that was
+  asked for, and the other envelopes keep their barcodes and their order.
+- Each correction adds one entry to its tray's record, with the number and the old and new barcodes.
+  A restart adds one too, and nothing else changes the record. The text of a receipt has every
+  entry's lines, oldest first. Their wording is only tested.
 
 **Closing and saving.**
 
@@ -141,12 +190,13 @@ all.
   if it prints it. A closed tray refuses every change, and a change to one tray alters no other.
 - The events that a change keeps, replayed on the trays that it began with, give the trays that it
   ended with. All of them are handed to the journal as one record, which is added once.
-- `scan` waits for a successful sync before it shows a scan, and so does `close` before its receipt.
-  A command takes a tray's lock before it changes that tray.
+- `scan` waits for a successful sync before it shows a scan, and so does `close` before its receipt,
+  and a correction before it prints. A command takes a tray's lock before it changes that tray.
 
 ## What's only tested
 
 - Reading the scanner's lines, and handing each one to the recorder once and in order.
+- Reading a correction's numbers and CODE, and that `key` and `insert` print their flags.
 - That any other standard input needs no `JAM`.
 - The rest of what's printed: the numbers, which line a flag is on, how the places and the advice
   are worded, and that a receipt has no extra lines. So are the exit codes, and the wiring of the
@@ -157,11 +207,13 @@ all.
 - That a journal line reads back as it was written, that each run catches up with the others' lines,
   and that the locks keep other runs out.
 - That synced scans survive, with simulated kills, power cuts, disk failures and concurrent runs.
+  Under the same faults, a correction is saved whole or not at all, and lasts once its command has
+  shown it, or `corrections` has with no warning.
 
 One test runs three recorders through drawn jams, kills, restarts and waiting scans, and compares
-their scan lines and receipts with a model that knows the real envelopes. The scripts in test/ use a
-pseudo-terminal, named pipes, real signals, a removed lock, four scanners at once and a million
-envelopes. No real scanner has been tried.
+their scan lines and receipts with a model that knows the real envelopes. Another compares drawn
+corrections with that model. The scripts in test/ use a pseudo-terminal, named pipes, real signals,
+a removed lock, four scanners at once and a million envelopes. No real scanner has been tried.
 
 ## What's checked as it runs
 
