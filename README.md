@@ -181,7 +181,7 @@ all, and any correction leaves the list right.
   asked for, and the other envelopes keep their barcodes and their order.
 - Each correction adds one entry to its tray's record, with the number and the old and new barcodes.
   A restart adds one too, and nothing else changes the record. The text of a receipt has every
-  entry's lines, oldest first. Their wording is only tested.
+  entry's lines, oldest first. Turning an entry into its lines is only tested.
 
 **Closing and saving.**
 
