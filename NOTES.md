@@ -1,17 +1,19 @@
 # Notes
 
 ## Open questions
-- **Should `corrections` print when it can't sync the journal?** It has to work whenever `list`
-  does, and what it shows has to survive a power cut (rule 9). A killed command can leave a line
-  that isn't on the disk yet, so `corrections` syncs first. If it can't, as on a failing disk or for
-  a user who may only read, it prints all the same and exits with 0, but warns on standard error
-  that they may not be on the disk. The alternative is to refuse.
+- **Should `undo` refuse to return an envelope whose barcode has been counted since?** If staff
+  remove the last envelopes by mistake, the next refeed counts them as new, and an `undo` then lists
+  them twice. The records can't tell those from true twins, and the ticket has later scans stay. So
+  it does as it's asked, like an `insert` of an envelope that's already listed. Both copies are
+  flagged if they were read, and the tray won't close at a true hand count until one is removed.
+  This takes rule 1 to be about what `scan` counts, and not what staff add by hand.
 
 ## Rules that must always hold
 1. An envelope that's fed again is counted once.
 2. A barcode that was seen in another tray is always flagged, even while it's held, and so is one
    with two copies in one tray. A copy is an envelope that's on the list or was pulled from it, even
-   before a restart. A rescan alone is never flagged.
+   before a restart. One whose pull was undone no longer counts as pulled. A rescan alone is never
+   flagged.
 3. An ambiguous overlap is never resolved by guessing. The operator is asked for a longer one, and
    nothing is counted meanwhile.
 4. A tray closes only when its readable and unreadable envelopes add up to the hand count.
@@ -21,10 +23,14 @@
 8. Whatever a scanner sent before its first `JAM`, the tray's list is the same as if it had sent
    nothing. A scanner is `--scanner PATH`, or a terminal or a serial port on standard input.
 9. Every correction that was shown survives a crash or a power cut, and is on all its tray's
-   receipts. No list changes by hand without that record, and a restart is on it too.
+   receipts. No list changes by hand without that record, and a restart is on it too. An undo is a
+   correction, here and below. The one exception is what `corrections` prints with its warning that
+   it couldn't sync, which may not survive.
 10. A correction happens whole or not at all, and the envelopes that it doesn't name keep their
     barcodes and their order.
 11. No correction clears the flag of a barcode seen in two trays, and pulling clears no flag at all.
+12. Undoing a correction straight away leaves the list and the pulled copies exactly as they were
+    before it.
 
 ## Other rules
 - A line ends with CR, LF or both. Blank lines and the spaces around a barcode are ignored.
@@ -48,6 +54,9 @@
   command line. So is a number that's too large for a signed 64-bit integer.
 - A barcode can be keyed as unreadable. Keying `?` on an unreadable envelope is keying what's
   already there.
+- If a rescan has supplied the barcode of an envelope that was keyed or inserted as `?`, `undo` still
+  gives it back what it had, or takes it off the list. The rescan's barcode loses that copy and stays
+  seen, and the `undid` line has the `?` that was typed.
 - Ctrl-C, SIGTERM or SIGHUP saves the scans that have been read, prints the tally, and ends `scan`
   by that signal. If saving takes over 5 seconds, it ends without them.
 - A `JAM` gives up the scans held before it, so a scan that ends right after one exits with 0.
