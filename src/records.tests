@@ -61,10 +61,10 @@ test "a real journal, with each kind of correction, replays" {
 
   expect ledger.tray("T1").scans == scans_of("B ?")
   expect ledger.tray("T1").corrections == [
-    :keyed(2, :unreadable, :code("B")),
-    :inserted(5, :unreadable),
-    :removed(3, scans_of("C C")),
-    :pulled(1, :code("A")),
+    :made(:keyed(2, :unreadable, :code("B"))),
+    :made(:inserted(5, :unreadable)),
+    :made(:removed(3, scans_of("C C"))),
+    :made(:pulled(1, :code("A"))),
   ]
 }
 

@@ -2,7 +2,7 @@
 import ./align { Doubt }
 import ./ledger { Draft, Ledger, Place, TrayName }
 import ./scans { Barcode, Scan }
-import ./trays { Entry, Event, Tray, shows }
+import ./trays { Change, Entry, Event, Tray, shows }
 
 // The text has the line that sends staff after this barcode.
 pub spec fn lists_duplicate(text: [u8], barcode: Barcode) -> Bool {
@@ -63,6 +63,13 @@ fn record_lines(entry: Entry) -> Text { entry_lines(entry, "correction: ", typed
 // A command and the record both print these, so they can't disagree.
 fn entry_lines(entry: Entry, prefix: Str, label_typed: fn(Scan) -> Text) -> Text {
   match entry {
+    :made(change) => change_lines(change, prefix, label_typed)
+    :restarted => "{prefix}restarted\n"
+  }
+}
+
+fn change_lines(change: Change, prefix: Str, label_typed: fn(Scan) -> Text) -> Text {
+  match change {
     :keyed(number, was, now) => "{prefix}keyed {number} {was.label()} as {label_typed(now)}\n"
     :inserted(number, scan) => "{prefix}inserted {number} {label_typed(scan)}\n"
     :removed(first, scans) => {
@@ -71,7 +78,6 @@ fn entry_lines(entry: Entry, prefix: Str, label_typed: fn(Scan) -> Text) -> Text
       text
     }
     :pulled(number, scan) => "{prefix}pulled {number} {scan.label()}\n"
-    :restarted => "{prefix}restarted\n"
   }
 }
 

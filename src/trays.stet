@@ -20,13 +20,15 @@ pub type Correction =
   | remove(first: Int, last: Int)
   | pull(number: Int)
 
-// What a correction or a restart did, for the tray's record.
-pub type Entry =
+// What a correction did to the list.
+pub type Change =
   | keyed(number: Int, was: Scan, now: Scan)
   | inserted(number: Int, scan: Scan)
   | removed(first: Int, scans: List<Scan>)
   | pulled(number: Int, scan: Scan)
-  | restarted
+
+// One item on the tray's record.
+pub type Entry = made(Change) | restarted
 
 pub table Refusal   | message: LogLine {
   already_closed    | "that tray is already closed"
@@ -59,7 +61,7 @@ pub type Tray {
   }
 
 pub spec fn count_pulls(entries: [Entry], barcode: Barcode) -> Int {
-  entries.count(entry => entry is :pulled(_, scan) and scan == :code(barcode))
+  entries.count(entry => entry is :made(:pulled(_, scan)) and scan == :code(barcode))
 }
 
 pub spec fn shows(event: Event, barcode: Barcode) -> Bool {
@@ -112,13 +114,13 @@ spec fn Tray.is_corrected(self, was: Tray, correction: Correction) -> Bool {
     and @corrections == was.corrections + [entry]
     and match correction {
       :key(number, scan) => @scans == list[..number - 1] + [scan] + list[number..]
-        and entry == :keyed(number, list[number - 1], scan)
+        and entry == :made(:keyed(number, list[number - 1], scan))
       :insert(number, scan) => @scans == list[..number - 1] + [scan] + list[number - 1..]
-        and entry == :inserted(number, scan)
+        and entry == :made(:inserted(number, scan))
       :remove(first, last) => @scans == list[..first - 1] + list[last..]
-        and entry == :removed(first, list[first - 1..last])
-      :pull(number) =>
-        @scans == list[..number - 1] + list[number..] and entry == :pulled(number, list[number - 1])
+        and entry == :made(:removed(first, list[first - 1..last]))
+      :pull(number) => @scans == list[..number - 1] + list[number..]
+        and entry == :made(:pulled(number, list[number - 1]))
     }
 }
 
@@ -269,7 +271,7 @@ fn Tray.key(edit self, number: Int, scan: Scan) {
   was = replace(edit @scans[number - 1], scan)
   if was is :code(barcode) { @copies[barcode] -= 1 }
   if scan is :code(barcode) { @copies.increment(barcode) }
-  @corrections.push(:keyed(number, was, scan))
+  @corrections.push(:made(:keyed(number, was, scan)))
 }
 
 fn Tray.insert(edit self, number: Int, scan: Scan) {
@@ -279,7 +281,7 @@ fn Tray.insert(edit self, number: Int, scan: Scan) {
 
   @scans.insert(number - 1, scan)
   if scan is :code(barcode) { @copies.increment(barcode) }
-  @corrections.push(:inserted(number, scan))
+  @corrections.push(:made(:inserted(number, scan)))
 }
 
 fn Tray.remove(edit self, first: Int, last: Int) {
@@ -294,7 +296,7 @@ fn Tray.remove(edit self, first: Int, last: Int) {
     if scan is :code(barcode) { @copies[barcode] -= 1 }
   }
 
-  @corrections.push(:removed(first, removed))
+  @corrections.push(:made(:removed(first, removed)))
 }
 
 // The envelope is real, so it stays among the copies.
@@ -305,7 +307,7 @@ fn Tray.pull(edit self, number: Int) {
 
   scan = @scans.remove(number - 1)
   if scan is :code(barcode) { @pulled.increment(barcode) }
-  @corrections.push(:pulled(number, scan))
+  @corrections.push(:made(:pulled(number, scan)))
 }
 
 fn Tray.close(edit self, hand_count: Size) {
