@@ -29,6 +29,7 @@ type Command =
   | remove(folder: cli.File, tray: TrayName, first: Number, last: Number)
   // take a real envelope out of a tray
   | pull(folder: cli.File, tray: TrayName, number: Number)
+  | undo(folder: cli.File, tray: TrayName)         // take back a tray's last correction
   | corrections(folder: cli.File, tray: TrayName)  // print a tray's corrections, oldest first
   | list(folder: cli.File, tray: TrayName)         // print a tray's envelopes in order
   | duplicates(folder: cli.File)                   // print the duplicates in all the trays
@@ -178,6 +179,7 @@ fn run(command: Command) -> u8 {
       correct(folder.path(), name, :insert(number, typed_scan(code)))
     :remove(folder, name, first, last) => correct(folder.path(), name, :remove(first, last))
     :pull(folder, name, number) => correct(folder.path(), name, :pull(number))
+    :undo(folder, name) => correct(folder.path(), name, :undo)
     :corrections(folder, name) => show_corrections(folder.path(), name)
     :list(folder, name) =>
       io.write_stdout(report.list(open_with_tray(folder.path(), name).ledger.tray(name)))

@@ -671,6 +671,138 @@ test "a tray in older records is corrected in each way, resumed and closed" with
   })
 }
 
+test "each kind of correction is undone, even in older records and after more scans"
+    with scenarios {
+  with_intake(() => {
+    write_file(
+      "d/journal",
+      """
+        intake journal 1
+        61674a9d \{"at":"2027-01-07T23:01:04.922550Z","tray":"T1","events":[\{"counted":\{"code":"A"}},\{"counted":\{"code":"B"}},\{"counted":"unreadable"},\{"counted":\{"code":"D"}},\{"counted":\{"code":"E"}},\{"counted":\{"code":"F"}}]}
+        6552d75c \{"at":"2027-01-07T23:01:04.924436Z","tray":"T1","events":[\{"corrected":\{"remove":[2,3]}}]}
+        43d2b849 \{"at":"2027-01-07T23:01:04.926630Z","tray":"T2","events":[\{"counted":\{"code":"P"}},\{"counted":\{"code":"Q"}},\{"counted":\{"code":"R"}},\{"counted":\{"code":"S"}},\{"counted":\{"code":"T"}}]}
+        a93b2132 \{"at":"2027-01-07T23:01:04.928381Z","tray":"T2","events":[\{"corrected":\{"pull":2}}]}
+        a89ea30d \{"at":"2027-01-07T23:01:04.930470Z","tray":"T2","events":[\{"held":\{"code":"R"}},\{"held":\{"code":"S"}},\{"aligned":[3,[\{"code":"R"},\{"code":"S"},\{"code":"T"}]]},\{"counted":"unreadable"},\{"counted":\{"code":"V"}}]}
+        dd12e2e3 \{"at":"2027-01-07T23:01:04.932613Z","tray":"T3","events":[\{"counted":\{"code":"K"}},\{"counted":\{"code":"Q"}},\{"counted":\{"code":"V"}}]}
+        48ed43c7 \{"at":"2027-01-07T23:01:04.934381Z","tray":"T3","events":[\{"corrected":\{"insert":[2,\{"code":"K"}]}}]}
+
+        """,
+    )
+
+    expect run_command("undo d T1") == CommandResult {
+      stdout: """
+        undid removed 2 B
+        undid removed 3 ?
+        tray T1 is open: 6 envelopes, 5 readable and 1 unreadable
+
+        """,
+    }
+
+    expect_refusal("undo d T1", "nothing to undo")
+    expect run_command("key d T1 3 X") == CommandResult {
+      stdout: "keyed 3 ? as X\ntray T1 is open: 6 envelopes, 6 readable and 0 unreadable\n",
+    }
+
+    expect run_command("undo d T1") == CommandResult {
+      stdout: "undid keyed 3 ? as X\ntray T1 is open: 6 envelopes, 5 readable and 1 unreadable\n",
+    }
+
+    expect run_command("close d T1 6") == CommandResult {
+      stdout: """
+        tray T1 is closed: 6 envelopes, 5 readable and 1 unreadable
+        unreadable at: 3
+        correction: removed 2 B
+        correction: removed 3 ?
+        correction: undid removed 2 B
+        correction: undid removed 3 ?
+        correction: keyed 3 ? as X
+        correction: undid keyed 3 ? as X
+        seen but not on the list: X
+
+        """,
+    }
+
+    expect run_command("undo d T2") == CommandResult {
+      stdout: "undid pulled 2 Q\ntray T2 is open: 7 envelopes, 6 readable and 1 unreadable\n",
+    }
+
+    expect run_command("undo d T3") == CommandResult {
+      stdout: "undid inserted 2 K\ntray T3 is open: 3 envelopes, 3 readable and 0 unreadable\n",
+    }
+
+    expect run_command("close d T3 3") == CommandResult {
+      stdout: """
+        tray T3 is closed: 3 envelopes, 3 readable and 0 unreadable
+        correction: inserted 2 K
+        correction: undid inserted 2 K
+        DUPLICATE Q: tray T2 envelope 2, tray T3 envelope 2
+        DUPLICATE V: tray T2 envelope 7, tray T3 envelope 3
+
+        """,
+    }
+  })
+}
+
+test "there's nothing to undo if the record is empty, or ends with a restart or an undo"
+    with scenarios {
+  with_intake(() => {
+    for tray in ["T1", "T2"] { _ = feed(tray, "A B C") }
+    expect run_command("pull d T2 1").exit_code == 0
+    expect_refusal("undo d T1", "nothing to undo")
+    for command in ["pull d T1 1", "key d T1 1 K", each("restart d T1", "undo d T1")] {
+      expect run_command(command).exit_code == 0
+    }
+
+    expect_refusal("undo d T1", "nothing to undo")
+    expect feed("T1", "B C D").exit_code == 0
+    expect_refusal("undo d T1", "nothing to undo")
+  })
+}
+
+test "an undo prints no flag, and clears none of a barcode seen in two trays" with scenarios {
+  with_intake(() => {
+    _ = feed("T0", "X")
+    _ = feed("T1", "A B")
+    for (command, line) in [("key", "keyed 2 B as X"), ("insert", "inserted 2 X")] {
+      expect run_command("{command} d T1 2 X").exit_code == 0
+      expect run_command("undo d T1").stdout.starts_with("undid {line}\ntray ")
+      expect run_command("duplicates d").stdout
+        == "DUPLICATE X: tray T0 envelope 1, tray T1 (seen but not on its list)\n"
+    }
+  })
+}
+
+test "an undo drops the copy that a rescan read on an envelope typed as unreadable" with scenarios {
+  (command, refeed, line) =
+    each(("key", "A B A D E", "keyed 3 C as ?"), ("insert", "A B A C D E", "inserted 3 ?"))
+
+  with_intake(() => {
+    _ = feed("T1", "A B C D")
+    expect run_command("{command} d T1 3 NOREAD").exit_code == 0
+    expect feed("T1", refeed).stdout.contains("rescan 3 A DUPLICATE: 2 times in this tray\n")
+    expect run_command("undo d T1").exit_code == 0
+    expect run_command("list d T1").stdout == "1 A\n2 B\n3 C\n4 D\n5 E\n"
+    expect run_command("close d T1 5").stdout == """
+      tray T1 is closed: 5 envelopes, 5 readable and 0 unreadable
+      correction: {line}
+      correction: undid {line}
+
+      """
+  })
+}
+
+test "an envelope that returns after its barcode was counted again is flagged" with scenarios {
+  with_intake(() => {
+    _ = feed("T1", "A B C")
+    expect run_command("remove d T1 3 3").exit_code == 0
+    expect feed("T1", "A B C D").exit_code == 0 and run_command("undo d T1").exit_code == 0
+    expect run_command("list d T1").stdout == "1 A\n2 B\n3 C\n4 C\n5 D\n"
+    expect run_command("duplicates d").stdout
+      == "DUPLICATE C: tray T1 envelope 3, tray T1 envelope 4\n"
+    expect run_command("close d T1 4").exit_code == 1
+  })
+}
+
 fn expect_refusal(command: Str, reason: Str) {
   saved = read_file("d/journal")
   expect run_command(command) == CommandResult { exit_code: 1, stderr: "intake: {reason}\n" }
@@ -678,7 +810,7 @@ fn expect_refusal(command: Str, reason: Str) {
 }
 
 fn each_correction() -> Text {
-  each("key d T1 1 K", "insert d T1 1 K", "remove d T1 1 2", "pull d T1 1")
+  each("key d T1 1 K", "insert d T1 1 K", "remove d T1 1 2", "pull d T1 1", "undo d T1")
 }
 
 test "a tray that's unknown, being scanned or closed isn't corrected" with scenarios {

@@ -64,6 +64,7 @@ fn record_lines(entry: Entry) -> Text { entry_lines(entry, "correction: ", typed
 fn entry_lines(entry: Entry, prefix: Str, label_typed: fn(Scan) -> Text) -> Text {
   match entry {
     :made(change) => change_lines(change, prefix, label_typed)
+    :undid(change) => change_lines(change, "{prefix}undid ", typed => typed.label())
     :restarted => "{prefix}restarted\n"
   }
 }

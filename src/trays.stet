@@ -19,6 +19,7 @@ pub type Correction =
   | insert(number: Int, scan: Scan)
   | remove(first: Int, last: Int)
   | pull(number: Int)
+  | undo  // It takes back the record's last entry, which has to be one of the others.
 
 // What a correction did to the list.
 pub type Change =
@@ -28,7 +29,7 @@ pub type Change =
   | pulled(number: Int, scan: Scan)
 
 // One item on the tray's record.
-pub type Entry = made(Change) | restarted
+pub type Entry = made(Change) | undid(Change) | restarted
 
 pub table Refusal   | message: LogLine {
   already_closed    | "that tray is already closed"
@@ -37,11 +38,12 @@ pub table Refusal   | message: LogLine {
   out_of_range      | "that number is out of range for the tray's list"
   first_after_last  | "the first number is after the last"
   nothing_to_key    | "that's what the list already has there"
+  nothing_to_undo   | "nothing to undo"
 }
 
 // `copies` has every barcode that was ever seen in this tray, and how many envelopes have it, on
-// the list or pulled from it. That is 0 for one that was only held, was replaced or removed, or was
-// only read before a restart. `pulled` has how many of those copies were pulled.
+// the list or pulled from it. That is 0 for one that was only held, was replaced, removed or
+// undone, or was only read before a restart. `pulled` has how many of those copies were pulled.
 pub type Tray {
   pub readonly scans: List<Scan> = [],
   pub readonly copies: Map<Barcode, Int> = Map(),
@@ -60,8 +62,10 @@ pub type Tray {
     (@pulled.get(barcode) else 0) == count_pulls(@corrections, barcode)
   }
 
+// A pull that was undone doesn't count.
 pub spec fn count_pulls(entries: [Entry], barcode: Barcode) -> Int {
   entries.count(entry => entry is :made(:pulled(_, scan)) and scan == :code(barcode))
+    - entries.count(entry => entry is :undid(:pulled(_, scan)) and scan == :code(barcode))
 }
 
 pub spec fn shows(event: Event, barcode: Barcode) -> Bool {
@@ -69,7 +73,7 @@ pub spec fn shows(event: Event, barcode: Barcode) -> Bool {
     :counted(scan) | :held(scan) => scan == :code(barcode)
     :corrected(:key(_, scan)) | :corrected(:insert(_, scan)) => scan == :code(barcode)
     :aligned(_, fed) => fed.has(:code(barcode))
-    :restarted | :closed(_) | :corrected(:remove(_, _)) | :corrected(:pull(_)) => false
+    :restarted | :closed(_) | :corrected(:remove(_, _) | :pull(_) | :undo) => false
   }
 }
 
@@ -87,29 +91,31 @@ spec fn is_spliced(was: [Scan], fed: [Scan], overlap: Int, now: [Scan]) -> Bool 
 }
 
 // An open tray takes any event but a refeed that contradicts it, a close with the wrong count, or a
-// correction that doesn't fit its list.
+// correction that doesn't fit it.
 pub spec fn Tray.accepts(self, event: Event) -> Bool {
   @hand_count is none and match event {
     :counted(_) | :held(_) | :restarted => true
     :aligned(overlap, fed) => overlap <= fed.size and is_possible(@scans, fed, overlap)
     :closed(total) => total == @scans.size
-    :corrected(correction) => correction.fits(@scans)
+    :corrected(correction) => correction.fits(self)
   }
 }
 
-spec fn Correction.fits(self, list: [Scan]) -> Bool {
+spec fn Correction.fits(self, tray: Tray) -> Bool {
+  list = tray.scans
   match self {
     :key(number, scan) => 1 <= number <= list.size and list[number - 1] != scan
     :insert(number, _) => 1 <= number <= list.size + 1
     :remove(first, last) => 1 <= first <= last <= list.size
     :pull(number) => 1 <= number <= list.size
+    :undo => tray.corrections.last() is some(:made(_))
   }
 }
 
 // This tray is `was` with just the named envelopes changed, and one more entry that says how.
 spec fn Tray.is_corrected(self, was: Tray, correction: Correction) -> Bool {
   list = was.scans
-  correction.fits(list)
+  correction.fits(was)
     and @corrections.last() is some(entry)
     and @corrections == was.corrections + [entry]
     and match correction {
@@ -121,7 +127,28 @@ spec fn Tray.is_corrected(self, was: Tray, correction: Correction) -> Bool {
         and entry == :made(:removed(first, list[first - 1..last]))
       :pull(number) => @scans == list[..number - 1] + list[number..]
         and entry == :made(:pulled(number, list[number - 1]))
+      :undo => was.corrections.last() is some(:made(change))
+        and is_taken_back(list, change, @scans)
+        and entry == :undid(change)
     }
+}
+
+// `now` is `was` with just this change reversed.
+spec fn is_taken_back(was: [Scan], change: Change, now: [Scan]) -> Bool {
+  change.is_within(was.size) and match change {
+    :keyed(number, scan, _) => now == was[..number - 1] + [scan] + was[number..]
+    :inserted(number, _) => now == was[..number - 1] + was[number..]
+    :removed(first, scans) => now == was[..first - 1] + scans + was[first - 1..]
+    :pulled(number, scan) => now == was[..number - 1] + [scan] + was[number - 1..]
+  }
+}
+
+// A list of this size has the envelope that the change left, or the gap.
+spec fn Change.is_within(self, size: Int) -> Bool {
+  match self {
+    :keyed(number, _, _) | :inserted(number, _) => 1 <= number <= size
+    :removed(number, _) | :pulled(number, _) => 1 <= number <= size + 1
+  }
 }
 
 // This is what the event makes of `was`.
@@ -179,6 +206,7 @@ pub fn Tray.apply(edit self, event: Event) {
     :corrected(:insert(number, scan)) => @insert(number, scan)
     :corrected(:remove(first, last)) => @remove(first, last)
     :corrected(:pull(number)) => @pull(number)
+    :corrected(:undo) => @undo()
   }
 }
 
@@ -308,6 +336,37 @@ fn Tray.pull(edit self, number: Int) {
   scan = @scans.remove(number - 1)
   if scan is :code(barcode) { @pulled.increment(barcode) }
   @corrections.push(:made(:pulled(number, scan)))
+}
+
+// Later scans only add to the list's end, so the change's numbers still hold. But a rescan may have
+// read an envelope that was typed as unreadable, so the copy to drop is the one on the list.
+fn Tray.undo(edit self) {
+  proved require @hand_count is none
+
+  some(:made(change)) = @corrections.last() else fail Refusal.nothing_to_undo
+  match change {
+    :keyed(number, was, _) => {
+      listed = replace(edit @scans[number - 1], was)
+      if listed is :code(barcode) { @copies[barcode] -= 1 }
+      if was is :code(barcode) { @copies[barcode] += 1 }
+    }
+    :inserted(number, _) => {
+      listed = @scans.remove(number - 1)
+      if listed is :code(barcode) { @copies[barcode] -= 1 }
+    }
+    :removed(first, removed) => {
+      @scans.replace_range(first - 1, first - 1, removed)
+      for scan in removed {
+        if scan is :code(barcode) { @copies[barcode] += 1 }
+      }
+    }
+    :pulled(number, scan) => {
+      @scans.insert(number - 1, scan)
+      if scan is :code(barcode) { @pulled[barcode] -= 1 }
+    }
+  }
+
+  @corrections.push(:undid(change))
 }
 
 fn Tray.close(edit self, hand_count: Size) {
