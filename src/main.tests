@@ -1119,6 +1119,10 @@ test "drawn corrections print and leave what a plain model does" (seed: u32) wit
       }
 
       correct_at_random(tray, edit center, edit rng)
+      if rng.below(3) == 0 { feed_more(tray, edit center, edit rng) }
+      if rng.below(2) == 0 {
+        expect_correction("undo d T{tray}", center.undo(tray), center.tally(tray, "open"))
+      }
     }
 
     for tray, list in center.lists {
@@ -1135,6 +1139,15 @@ test "drawn corrections print and leave what a plain model does" (seed: u32) wit
 
 fn drawn_word(edit rng: random.Rng) -> Text {
   if rng.below(6) == 0 { "?" } else { "E{rng.below(9)}" }
+}
+
+// Feeds the whole list again, just as it was read, and two new envelopes.
+fn feed_more(tray: Int, edit center: Center, edit rng: random.Rng) {
+  words = center.lists[tray] + [drawn_word(edit rng), drawn_word(edit rng)]
+  shown = feed("T{tray}", words.join(" ")).stdout
+  lines = shown.lines().filter(is_about_a_scan)
+  held = lines.count(line => line.starts_with("held "))
+  expect lines.join("\n") == center.pass(tray, 0, words, held).join("\n")
 }
 
 fn correct_at_random(tray: Int, edit center: Center, edit rng: random.Rng) {
@@ -1154,10 +1167,14 @@ fn correct_at_random(tray: Int, edit center: Center, edit rng: random.Rng) {
     else => ("pull d T{tray} {number}", center.pull(tray, number))
   }
 
+  expect_correction(command, lines, center.tally(tray, "open"))
+}
+
+fn expect_correction(command: Str, lines: [Text], tally: Str) {
   shown = run_command(command)
   if lines.is_empty() {
     expect shown.exit_code == 1 and shown.stdout == ""
   } else {
-    expect shown == CommandResult { stdout: "{lines.join("\n")}\n{center.tally(tray, "open")}\n" }
+    expect shown == CommandResult { stdout: "{lines.join("\n")}\n{tally}\n" }
   }
 }

@@ -7,7 +7,11 @@ pub type Center {
   seen: Map<Int, Set<Text>>,
   pulled: List<List<Text>>,
   pub readonly records: List<List<Text>>,
+  undoable: Map<Int, Snapshot> = Map(),
 }
+
+// A tray as it was before its last correction, and how many envelopes that left on the list.
+type Snapshot { list: List<Text>, pulled: List<Text>, record_size: Int, size_after: Int }
 
 pub fn Center.new(trays: Size) -> Center {
   empty = List.filled(trays, List<Text>())
@@ -82,13 +86,24 @@ pub fn Center.pass(edit self, tray: Int, start: Int, words: [Text], held: Int) -
 
 pub fn Center.restart(edit self, tray: Int) {
   @lists[tray].clear()
+  _ = @undoable.swap_remove(tray)
   @records[tray].push("correction: restarted")
+}
+
+fn Center.remember(edit self, tray: Int, added: Int) {
+  @undoable[tray] = Snapshot {
+    list: @lists[tray],
+    pulled: @pulled[tray],
+    record_size: @records[tray].size,
+    size_after: @lists[tray].size + added,
+  }
 }
 
 // Each correction returns its lines, without the tally. It has none if it's refused.
 pub fn Center.key(edit self, tray: Int, number: Int, word: Str) -> List<Text> {
   was = @lists[tray].get(number - 1) else return []
   if was == word { return [] }
+  @remember(tray, added: 0)
   action = "keyed {number} {was} as"
   @lists[tray][number - 1] = word
   @note_typed(tray, action, word)
@@ -96,6 +111,7 @@ pub fn Center.key(edit self, tray: Int, number: Int, word: Str) -> List<Text> {
 
 pub fn Center.insert(edit self, tray: Int, number: Int, word: Str) -> List<Text> {
   if number == 0 or number > @lists[tray].size + 1 { return [] }
+  @remember(tray, added: 1)
   @lists[tray].insert(number - 1, word)
   @note_typed(tray, "inserted {number}", word)
 }
@@ -107,7 +123,8 @@ fn Center.note_typed(edit self, tray: Int, action: Str, word: Str) -> List<Text>
 }
 
 pub fn Center.remove(edit self, tray: Int, first: Int, last: Int) -> List<Text> {
-  if first == 0 or last > @lists[tray].size { return [] }
+  if first == 0 or first > last or last > @lists[tray].size { return [] }
+  @remember(tray, added: first - last - 1)
   var lines = List<Text>()
   for number in first..=last {
     lines.push("removed {number} {@lists[tray].remove(first - 1)}")
@@ -119,10 +136,21 @@ pub fn Center.remove(edit self, tray: Int, first: Int, last: Int) -> List<Text> 
 
 pub fn Center.pull(edit self, tray: Int, number: Int) -> List<Text> {
   if number == 0 or number > @lists[tray].size { return [] }
+  @remember(tray, added: -1)
   word = @lists[tray].remove(number - 1)
   @pulled[tray].push(word)
   @records[tray].push("correction: pulled {number} {word}")
   ["pulled {number} {word}"]
+}
+
+// It goes back to the snapshot, so it supposes that no rescan has supplied a barcode since.
+pub fn Center.undo(edit self, tray: Int) -> List<Text> {
+  before = @undoable.swap_remove(tray) else return []
+  @lists[tray] = before.list + @lists[tray][before.size_after..]
+  @pulled[tray] = before.pulled
+  lines = @records[tray][before.record_size..].map(line => line.replace("correction: ", "undid "))
+  @records[tray].append(lines.map(line => "correction: {line}"))
+  lines
 }
 
 fn Center.places(self, barcode: Str) -> List<Text> {
