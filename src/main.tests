@@ -934,6 +934,21 @@ test "a correction happens whole or not at all, and survives once it's shown" wi
   })
 }
 
+test "an undo happens whole or not at all, and survives once it's shown" with scenarios {
+  set_time_limit(120s)
+  removal = "correction: removed 1 A\ncorrection: removed 2 B\n"
+  undoing = "correction: undid removed 1 A\ncorrection: undid removed 2 B\n"
+  with_intake(() => {
+    _ = feed("T1", "A B C")
+    expect run_command("remove d T1 1 2").exit_code == 0
+    shown = simulate(() => run_command("undo d T1").stdout) + run_command("corrections d T1").stdout
+    power_loss()
+    saved = list_and_record()
+    expect saved == "1 A\n2 B\n3 C\n{removal}{undoing}"
+      or (shown == removal and saved == "1 C\n{removal}")
+  })
+}
+
 test "the corrections are shown with a warning if the journal can't be synced" with scenarios {
   with_intake(() => {
     _ = feed("T1", "A B")
@@ -962,10 +977,14 @@ test "the corrections can be read while their tray is being scanned" with scenar
 test "a correction and another command act as if one ran after the other" with scenarios {
   set_time_limit(120s)
   first = each_correction()
-  second = each("pull d T1 1", "close d T1 3", "key d T2 1 K", "corrections d T1")
+  second = each("pull d T1 1", "close d T1 3", "key d T2 1 K", "corrections d T1", "undo d T1")
   with_intake(() => {
     _ = feed("T1", "A B C")
     _ = feed("T2", "A D")
+    if first == "undo d T1" or second == "undo d T1" {
+      expect run_command("key d T1 3 D").exit_code == 0
+    }
+
     check_concurrent(
       first,
       second,

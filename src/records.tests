@@ -68,6 +68,20 @@ test "a real journal, with each kind of correction, replays" {
   ]
 }
 
+test "a real journal, with an undo, replays" {
+  ledger = replayed("""
+    intake journal 1
+    e0913561 \{"at":"2027-01-07T23:05:38.106129Z","tray":"T1","events":[\{"counted":\{"code":"A"}},\{"counted":\{"code":"B"}}]}
+    5dfbc23a \{"at":"2027-01-07T23:05:38.107848Z","tray":"T1","events":[\{"corrected":\{"pull":1}}]}
+    cf2bc195 \{"at":"2027-01-07T23:05:38.109245Z","tray":"T1","events":[\{"corrected":"undo"}]}
+
+    """)
+
+  expect ledger.tray("T1").scans == scans_of("A B")
+  expect ledger.tray("T1").corrections
+    == [:made(:pulled(1, :code("A"))), :undid(:pulled(1, :code("A")))]
+}
+
 test "a journal that's cut anywhere replays up to its last whole line" {
   whole = sample()
   for size in header.size..=whole.size {

@@ -17,16 +17,21 @@ test "$(grep -c '^held ' shown)" = 1000000
 test "$(grep -c '^not counting' shown)" = 1
 tail -n 1 shown | grep -qx 'tray T1 is open: 3 envelopes, 3 readable and 0 unreadable'
 
-# As many are corrected at the front of their tray, and then all removed.
+# As many are corrected at the front of their tray, and then all removed, returned and removed again.
 "$PROGRAM" init mended
 seq 1000000 | "$PROGRAM" scan mended T1 > /dev/null
 "$PROGRAM" key mended T1 1 X > /dev/null
 "$PROGRAM" insert mended T1 1 X > /dev/null
 "$PROGRAM" pull mended T1 1 > /dev/null
+"$PROGRAM" list mended T1 > listed
+"$PROGRAM" remove mended T1 1 1000000 > /dev/null
+"$PROGRAM" undo mended T1 > shown
+test "$(grep -c '^undid removed ' shown)" = 1000000
+"$PROGRAM" list mended T1 | cmp - listed
 "$PROGRAM" remove mended T1 1 1000000 > shown
 test "$(grep -c '^removed ' shown)" = 1000000
 "$PROGRAM" corrections mended T1 > record
-test "$(wc -l < record)" = 1000003
+test "$(wc -l < record)" = 3000003
 "$PROGRAM" close mended T1 0 | grep '^correction: ' | cmp - record
 
 # A scanner reads nothing for a long stretch, so the advice has to reach back by more than that.
