@@ -61,6 +61,12 @@ pub type Tray {
   claim every barcode: Barcode {
     (@pulled.get(barcode) else 0) == count_pulls(@corrections, barcode)
   }
+  claim every barcode: Barcode { count_pulls(@corrections, barcode) >= 0 }
+  // Whatever has been scanned since, the last correction's place is still on the list.
+  claim if @corrections.last() is some(:made(change)) { change.is_within(@scans.size) }
+  claim if @corrections.last() is some(:made(:pulled(_, :code(barcode)))) {
+    count_pulls(@corrections, barcode) > 0
+  }
 
 // A pull that was undone doesn't count.
 pub spec fn count_pulls(entries: [Entry], barcode: Barcode) -> Int {
@@ -217,6 +223,18 @@ fn Tray.applied(self, event: Event) -> Tray? {
   next
 }
 
+// Undoing a correction straight away leaves the list and the copies as they were before it.
+pub proof fn undo_restores(was: Tray, correction: Correction, corrected: Tray, now: Tray) {
+  require correction is not :undo and corrected.follows(was, :corrected(correction))
+  claim corrected.accepts(:corrected(:undo))
+  claim if now.follows(corrected, :corrected(:undo)) {
+    now.scans == was.scans and every barcode: Barcode {
+      now.pulled_copies(barcode) == was.pulled_copies(barcode)
+        and (now.copies.get(barcode) else 0) == (was.copies.get(barcode) else 0)
+    }
+  }
+}
+
 // What these events make of the tray, in order. It's none if any is refused.
 pub spec fn Tray.replayed(self, events: [Event]) -> Tray? {
   last = events.last() else return self
@@ -356,9 +374,7 @@ fn Tray.undo(edit self) {
     }
     :removed(first, removed) => {
       @scans.replace_range(first - 1, first - 1, removed)
-      for scan in removed {
-        if scan is :code(barcode) { @copies[barcode] += 1 }
-      }
+      return_copies(edit @copies, removed)
     }
     :pulled(number, scan) => {
       @scans.insert(number - 1, scan)
@@ -367,6 +383,18 @@ fn Tray.undo(edit self) {
   }
 
   @corrections.push(:undid(change))
+}
+
+fn return_copies(edit copies: Map<Barcode, Int>, returned: [Scan]) {
+  claim every barcode: Barcode {
+    copies.has(barcode) == (old copies).has(barcode)
+      and (copies.get(barcode) else 0)
+        == ((old copies).get(barcode) else 0) + returned.count(scan => scan == :code(barcode))
+  }
+
+  for scan in returned {
+    if scan is :code(barcode) { copies[barcode] += 1 }
+  }
 }
 
 fn Tray.close(edit self, hand_count: Size) {
