@@ -272,6 +272,14 @@ fn add_unlisted(name: TrayName, tray: Tray, barcodes: Set<Barcode>, edit found: 
   }
 
   for barcode, count in tray.copies {
+    invariant every code: Barcode {
+      found.has(code)
+        == ((old found).has(code)
+          or (barcodes.has(code)
+            and not _rest.has(code)
+            and (tray.copies.get(code) == 0 or count_pulls(tray.corrections, code) > 0)))
+    }
+
     invariant every code: Barcode, place: Place {
       names(found, code, place)
         == (names(old found, code, place)

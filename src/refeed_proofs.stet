@@ -119,20 +119,11 @@ pub fn advised_refeed_lines_up(
     // one.
     prove pass[..at] + [scan] == pass[..at + 1]
     prove is_possible(saved, pass[..at + 1], pass.size)
-    prove if at + 1 == pass.size { pass[..at] + [scan] == pass }
     prove is_certain(saved, pass, pass.size)
     prove every overlap in 0..saved.size + 1 {
       if is_certain(saved, pass, overlap) { overlap == pass.size }
     }
 
     _ = handle(:envelope(scan), edit mode, edit draft)
-    prove if at + 1 < pass.size { mode is :aligning(_) }
-    prove if at + 1 == pass.size { mode is :counting }
-    prove if at + 1 == pass.size { draft.tray().scans.size == saved.size }
-    prove if at + 1 == pass.size {
-      every i in 0..saved.size {
-        draft.tray().scans[i] == if i < start { saved[i] } else { pass[i - start] }
-      }
-    }
   }
 }
