@@ -44,6 +44,7 @@ The second scan resumes the tray. It and the close print:
 | `insert FOLDER TRAY NUMBER CODE` | Adds an envelope as NUMBER, up to one past the end |
 | `remove FOLDER TRAY FIRST LAST` | Removes scans that have no envelopes behind them |
 | `pull FOLDER TRAY NUMBER` | Takes a real envelope off the list |
+| `undo FOLDER TRAY` | Takes back the tray's last `key`, `insert`, `remove` or `pull` |
 | `corrections FOLDER TRAY` | Prints a tray's corrections and restarts, oldest first |
 | `list FOLDER TRAY` | Prints a tray's envelopes in order |
 | `duplicates FOLDER` | Prints the duplicates in all the trays |
@@ -80,8 +81,9 @@ may get a flag for an envelope that only moved.
 The records are one text file, FOLDER/journal, with a checksum on each line. Scans are synced to it
 before they're shown. Several scanners can share it, and each holds a lock on its tray and its
 device. Every command reads all of it, which takes up to about two seconds and 280 MB for a million
-envelopes. A long run of unreadable or identical envelopes is slow to line up, and the other
-scanners wait meanwhile: a few seconds for a run of 40,000.
+envelopes, or 330 MB if they were all removed and returned. A long run of unreadable or identical
+envelopes is slow to line up, and the other scanners wait meanwhile: a few seconds for a run of
+40,000.
 
 ## Correcting a tray
 
@@ -94,6 +96,7 @@ shows the last five saved envelopes.
 | An envelope that the scanner missed | `insert` it |
 | A double read, or a handful counted twice after a forgotten `JAM` | `remove` the extra scans |
 | A real envelope that's taken out, such as a duplicate | `pull` it |
+| A slip in the last correction, such as the wrong number or range | `undo` it |
 | A list that's too far gone, or too little to line up with | `restart`, and feed the whole tray |
 
 Later envelopes are renumbered. Refeeds, advice and the hand count then go by the corrected list.
@@ -105,6 +108,13 @@ LAST, or it keys what's already there.
 A barcode that was typed, replaced, removed or pulled stays seen in its tray. A removed or replaced
 scan is no longer a copy, so removing a double read clears its flag. A pulled envelope stays a copy,
 even after `restart`, and a `DUPLICATE` line gives it as `tray T1 (pulled)`.
+
+`undo` gives a keyed envelope back what it had, takes an inserted one off the list, or returns
+removed or pulled ones to their old numbers. An inserted one is then no longer a copy, and one that
+returns no longer counts as pulled. Envelopes that were scanned since stay on the list, in order, and
+every barcode stays seen. The record keeps the first correction's lines, and adds each again after
+`undid `. There's only one step back: if the record is empty, or ends with a restart or an undo,
+there's `nothing to undo`.
 
 **After a crash, look at `corrections` before you repeat a command,** since the same number may now
 name another envelope. It syncs the journal first, and warns if it can't, as for a user who may only
@@ -127,11 +137,16 @@ were seen but aren't on the list, and the duplicates, in that order.
 - The advice says "or earlier", but backing up as far as a true duplicate of one of the last
   envelopes can make the refeed ambiguous, as feeding all of `A X B A` does. Nothing is miscounted,
   and `scan` says what to do next.
-- A pulled envelope that's put back looks like a twin, so it's flagged.
+- A pulled envelope that's put back by a scan or `insert` looks like a twin, so it's flagged. Use
+  `undo`, if the pull was the tray's last correction.
+- `undo` returns removed or pulled envelopes even if a refeed has counted them again, since those
+  could be true twins. They're then listed twice, and flagged if they were read. So look at `list`
+  first.
 - Nothing can tell that `remove` or `key` was used on a real twin, which clears its flag in that
   tray. The receipt still shows the correction.
 - Once a journal has a correction, a build from before these commands reports it as damaged. So
-  update all the scanners that share a folder together.
+  does a build from before `undo`, once it has an undo. So update all the scanners that share a
+  folder together.
 - A last journal line that's cut short, or has zeros in it, doesn't stop the program, since a power
   cut leaves those. It's dropped with a message at the next change. So disk damage at the journal's
   end can pass for a power cut, and could reopen a closed tray. Any other damage stops every command
@@ -176,12 +191,17 @@ all, and any correction leaves the list right.
 
 **Corrections.**
 
-- An open tray takes a correction exactly when its numbers fit the list, and it doesn't key what's
-  already there. One that's refused changes nothing. Otherwise it makes just the change that was
-  asked for, and the other envelopes keep their barcodes and their order.
+- An open tray takes an undo exactly when its record ends with a `key`, `insert`, `remove` or `pull`.
+  It takes one of those exactly when its numbers fit the list, and it doesn't key what's already
+  there. A correction that's refused changes nothing. Otherwise it makes just the change that was
+  asked for, and the other envelopes keep their barcodes and their order, including any that were
+  scanned between a correction and its undo.
+- Undoing a correction straight away leaves the list, and each barcode's copies and pulled copies,
+  exactly as they were before it.
 - Each correction adds one entry to its tray's record, with the number and the old and new barcodes.
-  A restart adds one too, and nothing else changes the record. The text of a receipt has every
-  entry's lines, oldest first. Turning an entry into its lines is only tested.
+  An undo's entry repeats the one that it takes back. A restart adds one too, and nothing else
+  changes the record. The text of a receipt has every entry's lines, oldest first. Turning an entry
+  into its lines is only tested.
 
 **Closing and saving.**
 
@@ -196,7 +216,8 @@ all, and any correction leaves the list right.
 ## What's only tested
 
 - Reading the scanner's lines, and handing each one to the recorder once and in order.
-- Reading a correction's numbers and CODE, and that `key` and `insert` print their flags.
+- Reading a correction's numbers and CODE, and that `key` and `insert` print their flags and `undo`
+  prints none.
 - That any other standard input needs no `JAM`.
 - The rest of what's printed: the numbers, which line a flag is on, how the places and the advice
   are worded, and that a receipt has no extra lines. So are the exit codes, and the wiring of the
@@ -212,8 +233,9 @@ all, and any correction leaves the list right.
 
 One test runs three recorders through drawn jams, kills, restarts and waiting scans, and compares
 their scan lines and receipts with a model that knows the real envelopes. Another compares drawn
-corrections with that model. The scripts in test/ use a pseudo-terminal, named pipes, real signals,
-a removed lock, four scanners at once and a million envelopes. No real scanner has been tried.
+corrections, and undos before and after more scans, with that model. The scripts in test/ use a
+pseudo-terminal, named pipes, real signals, a removed lock, four scanners at once and a million
+envelopes. No real scanner has been tried.
 
 ## What's checked as it runs
 
