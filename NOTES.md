@@ -54,9 +54,9 @@
   command line. So is a number that's too large for a signed 64-bit integer.
 - A barcode can be keyed as unreadable. Keying `?` on an unreadable envelope is keying what's
   already there.
-- If a rescan has supplied the barcode of an envelope that was keyed or inserted as `?`, `undo` still
-  gives it back what it had, or takes it off the list. The rescan's barcode loses that copy and stays
-  seen, and the `undid` line has the `?` that was typed.
+- If a rescan has supplied the barcode of an envelope that was keyed or inserted as `?`, `undo`
+  still gives it back what it had, or takes it off the list. The rescan's barcode loses that copy
+  and stays seen, and the `undid` line has the `?` that was typed.
 - Ctrl-C, SIGTERM or SIGHUP saves the scans that have been read, prints the tally, and ends `scan`
   by that signal. If saving takes over 5 seconds, it ends without them.
 - A `JAM` gives up the scans held before it, so a scan that ends right after one exits with 0.

@@ -111,10 +111,10 @@ even after `restart`, and a `DUPLICATE` line gives it as `tray T1 (pulled)`.
 
 `undo` gives a keyed envelope back what it had, takes an inserted one off the list, or returns
 removed or pulled ones to their old numbers. An inserted one is then no longer a copy, and one that
-returns no longer counts as pulled. Envelopes that were scanned since stay on the list, in order, and
-every barcode stays seen. The record keeps the first correction's lines, and adds each again after
-`undid `. There's only one step back: if the record is empty, or ends with a restart or an undo,
-there's `nothing to undo`.
+returns no longer counts as pulled. Envelopes that were scanned since stay on the list, in order,
+and every barcode stays seen. The record keeps the first correction's lines, and adds each again
+after `undid `. There's only one step back: if the record is empty, or ends with a restart or an
+undo, there's `nothing to undo`.
 
 **After a crash, look at `corrections` before you repeat a command,** since the same number may now
 name another envelope. It syncs the journal first, and warns if it can't, as for a user who may only
@@ -191,11 +191,11 @@ all, and any correction leaves the list right.
 
 **Corrections.**
 
-- An open tray takes an undo exactly when its record ends with a `key`, `insert`, `remove` or `pull`.
-  It takes one of those exactly when its numbers fit the list, and it doesn't key what's already
-  there. A correction that's refused changes nothing. Otherwise it makes just the change that was
-  asked for, and the other envelopes keep their barcodes and their order, including any that were
-  scanned between a correction and its undo.
+- An open tray takes an undo exactly when its record ends with a `key`, `insert`, `remove` or
+  `pull`. It takes one of those exactly when its numbers fit the list, and it doesn't key what's
+  already there. A correction that's refused changes nothing. Otherwise it makes just the change
+  that was asked for, and the other envelopes keep their barcodes and their order, including any
+  that were scanned between a correction and its undo.
 - Undoing a correction straight away leaves the list, and each barcode's copies and pulled copies,
   exactly as they were before it.
 - Each correction adds one entry to its tray's record, with the number and the old and new barcodes.
