@@ -154,74 +154,88 @@ were seen but aren't on the list, and the duplicates, in that order.
 
 ## What's proved
 
-**Counted once.** The last three points suppose that the envelopes keep their order, each pass
-begins at a `JAM` (or at the start of input that needs none) and scans just once every one that it
-goes over, an empty tray is fed from its first envelope, a barcode is read correctly or not at
-all, and any correction leaves the list right.
+These rules are proved of the parts that decide: the recorder, which takes one scan at a time, and
+the trays' records. Much of what feeds those parts, and prints their answers, is only tested. The
+next section lists it.
 
-- `scan` accepts a refeed only under the rule above, judged against the list that the tray has at
-  that moment, and holds its scans uncounted until then. A refeed that meets the rule when it's
-  judged is always accepted. That adds just the envelopes after the overlap, and changes no barcode
-  that was saved. If it's judged unsure, the recorder wants more than the longest overlap that fits.
-- `scan` treats its start as a jam, before it reads anything.
-- With `--scanner`, or a standard input that the system calls a terminal, the recorder only holds
-  scans until it's handed a `JAM`, and the list stays as it was. That `JAM` then leaves it just as
-  ready for a feed as if no scan had come before.
-- However often it jams, the list is the start of the real tray, with each envelope once, and while
-  the recorder is counting it ends at the last envelope fed. The exception is a tray with two pairs
-  of true duplicates that are equally far apart. Even there, an accepted overlap is the true one if
-  any refed envelope was read both times.
-- Whatever the duplicates, a refeed leaves a list that was right either right or too short, and
-  never too long.
+**Counted once.**
+
+- `scan` accepts a refeed only under the rule in "Commands", judged against the list that the tray
+  has at that moment. The recorder holds the refeed's scans uncounted until then, and always accepts
+  one that meets the rule when it's judged.
+- An accepted refeed adds just the envelopes after the overlap, and changes no saved barcode.
+- `scan` gives the recorder a jam at its start, before it reads anything.
+- With `--scanner`, or a terminal on standard input, every scan before the first `JAM` is only held.
+  Those scans change neither the list nor how the feed after that `JAM` is judged.
+
+The next three rules suppose that the tray is fed properly. The envelopes keep their order, and each
+pass scans them one by one, with none missed or read twice. Each pass begins with a `JAM`, or at the
+start of input that needs none. An empty tray is fed from its first envelope. A barcode is read
+correctly or not at all, and any correction leaves the list right.
+
+- However often it jams, the list is the start of the real tray, with each envelope once. While the
+  recorder is counting, the list ends at the last envelope fed. The exception is a tray with two
+  pairs of true duplicates that are equally far apart. Even there, an accepted overlap is the true
+  one if any refed envelope was read both times.
+- Whatever the duplicates, a refeed never makes a correct list too long. It stays correct, or comes
+  out too short.
 - An operator who backs up to the advised envelope, and gets clean reads, is lined up at the last
   saved envelope, whatever is on the unreadable ones. So is one who backs up further, unless two of
   the envelopes that are fed again have the same barcode.
 
 **Always flagged.**
 
-- A tray remembers each barcode that was recorded for it, even after a restart or a correction. The
-  duplicates are exactly the barcodes that were seen in two trays or have two copies in one, listed
-  or pulled. A receipt gets exactly those that its tray saw. Their places are exactly the envelopes
-  that list them, their pulled copies, and the trays that saw them but have neither.
-- No correction clears the flag of a barcode seen in two trays, and pulling clears no flag at all.
-- The text of a receipt, and of `duplicates`, says `DUPLICATE` for each of its duplicates.
+- A tray remembers each barcode that was recorded for it, even after a restart or a correction.
+- The duplicates are exactly the barcodes that were seen in two trays, or have two copies in one,
+  listed or pulled. `duplicates` has a `DUPLICATE` line for each, and a receipt has one for each
+  that its tray saw.
+- The places that are found for a duplicate are exactly the envelopes that list it, its pulled
+  copies, and the trays that saw it but have neither.
+- Nothing clears the flag of a barcode seen in two trays, and pulling clears no flag at all. Two
+  copies in one tray are less safe: `key`, `remove`, `undo` or `restart` can drop a copy, and with
+  it the flag.
 - When `scan` records a barcode that it knows was seen in another tray, what it prints flags that
   barcode, whether it's counted, held or ends a refeed. A barcode that's in no other tray, and has
   at most one copy in this one, is labeled with no flag.
 
 **Corrections.**
 
-- An open tray takes an undo exactly when its record ends with a `key`, `insert`, `remove` or
-  `pull`. It takes one of those exactly when its numbers fit the list, and it doesn't key what's
-  already there. A correction that's refused changes nothing. Otherwise it makes just the change
-  that was asked for, and the other envelopes keep their barcodes and their order, including any
-  that were scanned between a correction and its undo.
+- An open tray takes a `key`, `insert`, `remove` or `pull` exactly when its numbers fit the list,
+  and it doesn't key what's already there. It takes an `undo` exactly when its record ends with one
+  of those four. A correction that's refused changes nothing.
+- A correction makes just the change that was asked for. The other envelopes keep their barcodes and
+  their order.
 - Undoing a correction straight away leaves the list, and each barcode's copies and pulled copies,
   exactly as they were before it.
+- A later `undo` keeps the envelopes that were added since, in order. But it goes by number, so a
+  scan that was lined up with the inserted or keyed envelope is undone with it.
 - Each correction adds one entry to its tray's record, with the number and the old and new barcodes.
   An undo's entry repeats the one that it takes back. A restart adds one too, and nothing else
-  changes the record. The text of a receipt has every entry's lines, oldest first. Turning an entry
-  into its lines is only tested.
+  changes the record. A receipt has every entry's lines, oldest first.
 
 **Closing and saving.**
 
 - An open tray closes exactly when its readable and unreadable envelopes add up to the hand count.
   `close` makes a receipt only for a tray that's closed at the count it was given, and succeeds only
   if it prints it. A closed tray refuses every change, and a change to one tray alters no other.
-- The events that a change keeps, replayed on the trays that it began with, give the trays that it
-  ended with. All of them are handed to the journal as one record, which is added once.
+- Each change goes to the journal once, as one record, with all that's needed to make it again.
 - `scan` waits for a successful sync before it shows a scan, and so does `close` before its receipt,
-  and a correction before it prints. A command takes a tray's lock before it changes that tray.
+  and a correction before it prints.
+- A command takes a tray's lock before it changes that tray.
 
 ## What's only tested
 
 - Reading the scanner's lines, and handing each one to the recorder once and in order.
+- That `scan` doesn't lose track of a jam between one line and the next, including the jam at its
+  start. A slip there could count a refeed twice.
 - Reading a correction's numbers and CODE, and that `key` and `insert` print their flags and `undo`
   prints none.
 - That any other standard input needs no `JAM`.
-- The rest of what's printed: the numbers, which line a flag is on, how the places and the advice
-  are worded, and that a receipt has no extra lines. So are the exit codes, and the wiring of the
-  other commands.
+- The rest of what's printed: the numbers, which line a flag is on, that a `DUPLICATE` line names
+  all its places, the lines for each correction, and that a receipt has no extra lines. So are the
+  exit codes, and the wiring of the other commands.
+- That `scan` prints the advice that it worked out, and that after `UNSURE` it asks for a longer
+  overlap than any that fitted.
 - That the advice stays near the end of the list, and that a restart is advised only when no
   envelope with a barcode of its own, and beyond the last doubt, is sure to work. The first has
   examples, and the second is tried on every list of up to five envelopes over three barcodes.
