@@ -791,15 +791,20 @@ test "an undo drops the copy that a rescan read on an envelope typed as unreadab
   })
 }
 
-test "an envelope that returns after its barcode was counted again is flagged" with scenarios {
+const scanned_since = "that place in the list has been scanned since, so it can't be undone"
+
+test "an undo doesn't return envelopes that a refeed has counted again" with scenarios {
+  (saved, slip, refeed) = each(
+    ("A B C D E", "remove d T1 4 5", "B C D E F"),
+    ("A B C D ?", "pull d T1 4", "B C D E"),
+    ("A B C", "remove d T1 3 3", "A B C D"),
+    ("A B", "remove d T1 1 2", "? B"),
+  )
+
   with_intake(() => {
-    _ = feed("T1", "A B C")
-    expect run_command("remove d T1 3 3").exit_code == 0
-    expect feed("T1", "A B C D").exit_code == 0 and run_command("undo d T1").exit_code == 0
-    expect run_command("list d T1").stdout == "1 A\n2 B\n3 C\n4 C\n5 D\n"
-    expect run_command("duplicates d").stdout
-      == "DUPLICATE C: tray T1 envelope 3, tray T1 envelope 4\n"
-    expect run_command("close d T1 4").exit_code == 1
+    _ = feed("T1", saved)
+    expect run_command(slip).exit_code == 0 and feed("T1", refeed).exit_code == 0
+    expect_refusal("undo d T1", scanned_since)
   })
 }
 
