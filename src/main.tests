@@ -1129,6 +1129,48 @@ test "three recorders that keep jamming show what's really in their trays" (seed
   })
 }
 
+// The real envelopes are E0, E1 and so on, and a quarter of the reads fail.
+fn drawn_pass(start: Int, end: Int, edit rng: random.Rng) -> List<Text> {
+  List.filled_by(end - start, i => if rng.below(4) == 0 { "?" } else { "E{start + i}" })
+}
+
+fn drawn_slip(tray: Str, size: Int, edit rng: random.Rng) -> Text {
+  number = 1 + rng.below(size)
+  match rng.below(2) {
+    0 => "remove d {tray} {number} {number + rng.below(size - number + 1)}"
+    else => "pull d {tray} {number}"
+  }
+}
+
+// The slip is only in the list, so the operator goes on feeding the real envelopes in order.
+test "after a slip and any refeeds, an undo leaves the real tray or is refused" (seed: u32)
+    with scenarios {
+  set_time_limit(120s)
+  with_intake(() => {
+    var rng = random.new(seed)
+    for round in 0..8 {
+      tray = "T{round}"
+      var reached = 1 + rng.below(7), was_lined_up = false
+      _ = feed(tray, drawn_pass(0, reached, edit rng).join(" "))
+      expect run_command(drawn_slip(tray, reached, edit rng)).exit_code == 0
+      for _ in 0..rng.below(4) {
+        start = rng.below(reached)
+        end = start + 1 + rng.below(reached - start + 3)
+        if feed(tray, drawn_pass(start, end, edit rng).join(" ")).exit_code == 0 {
+          reached = max(reached, end)
+          was_lined_up = true
+        }
+      }
+
+      undone = run_command("undo d {tray}")
+      if was_lined_up and undone.stderr.contains("scanned since") { continue }
+      listed = run_command("list d {tray}").stdout
+      expect undone.exit_code == 0 and listed.lines().size == reached
+      for at, line in listed.lines() { expect line == "{at + 1} E{at}" or line == "{at + 1} ?" }
+    }
+  })
+}
+
 // There are few barcodes, so that most have twins. Some numbers are out of range.
 test "drawn corrections print and leave what a plain model does" (seed: u32) with scenarios {
   set_time_limit(120s)
