@@ -1,15 +1,10 @@
 # Notes
 
 ## Open questions
-- **Should `undo` refuse to return an envelope whose barcode has been counted since?** If staff
-  remove the last envelopes by mistake, the next refeed counts them as new, and an `undo` then lists
-  them twice. The records can't tell those from true twins, and the ticket has later scans stay. So
-  it does as it's asked, like an `insert` of an envelope that's already listed. Both copies are
-  flagged if they were read, and the tray won't close at a true hand count until one is removed.
-  This takes rule 1 to be about what `scan` counts, and not what staff add by hand.
+None.
 
 ## Rules that must always hold
-1. An envelope that's fed again is counted once.
+1. An envelope that's fed again is counted once. In a properly fed tray, `undo` never lists it twice.
 2. A barcode that was seen in another tray is always flagged, even while it's held, and so is one
    with two copies in one tray. A copy is an envelope that's on the list or was pulled from it, even
    before a restart. One whose pull was undone no longer counts as pulled. A rescan alone is never

@@ -116,6 +116,14 @@ and every barcode stays seen. The record keeps the first correction's lines, and
 after `undid `. There's only one step back: if the record is empty, or ends with a restart or an
 undo, there's `nothing to undo`.
 
+`undo` is refused, with `scanned since`, once later scans rest on the correction:
+
+- for a `remove` or `pull`, if `scan` has counted an envelope at the first number that it named, or
+  has lined up one refeed that covers the envelopes on both sides of the gap.
+
+Only positions matter, readable or not, and held scans prevent nothing. Mend the list with another
+correction instead. An undo that an older build recorded stands.
+
 **After a crash, look at `corrections` before you repeat a command,** since the same number may now
 name another envelope. It syncs the journal first, and warns if it can't, as for a user who may only
 read the records.
@@ -139,9 +147,6 @@ were seen but aren't on the list, and the duplicates, in that order.
   and `scan` says what to do next.
 - A pulled envelope that's put back by a scan or `insert` looks like a twin, so it's flagged. Use
   `undo`, if the pull was the tray's last correction.
-- `undo` returns removed or pulled envelopes even if a refeed has counted them again, since those
-  could be true twins. They're then listed twice, and flagged if they were read. So look at `list`
-  first.
 - Nothing can tell that `remove` or `key` was used on a real twin, which clears its flag in that
   tray. The receipt still shows the correction.
 - Once a journal has a correction, a build from before these commands reports it as damaged. So

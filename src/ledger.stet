@@ -1,6 +1,6 @@
 // Every tray, and the barcodes that staff have to look at.
 import ./scans { Barcode }
-import ./trays { Event, Tray, count_pulls }
+import ./trays { Event, Refusal, Tray, count_pulls }
 
 const name_bytes = ascii_set_where(c => c is 'a'..='z' | 'A'..='Z' | '0'..='9' | '-' | '_')
 
@@ -354,6 +354,11 @@ pub fn Draft.tray(self) -> read Tray { @ledger.tray(@name) }
 pub fn Draft.record(edit self, take event: Event) {
   claim identical(@start, old @start) and @name == old @name
   claim @events == if succeeds { old @events + [old event] } else { old @events }
+
+  // The tray itself would take it, since older builds saved such undos, and those stand.
+  if event is :corrected(:undo) and @tray().is_scanned_since and not @tray().is_closed() {
+    fail Refusal.scanned_since
+  }
 
   @ledger.apply(@name, event)
   @events.push(event)

@@ -808,6 +808,37 @@ test "an undo doesn't return envelopes that a refeed has counted again" with sce
   })
 }
 
+test "a refeed prevents the undo of a removal only if it covers both sides of the gap"
+    with scenarios {
+  with_intake(() => {
+    for tray in ["T1", "T2"] {
+      _ = feed(tray, "A ? C ? E F")
+      expect run_command("remove d {tray} 3 3").exit_code == 0
+    }
+
+    expect feed("T1", "? ? E F JAM E F G").exit_code == 0
+    expect_refusal("undo d T1", scanned_since)
+    expect feed_from_port("T2", "A ? ? E F JAM A ? ? JAM D E F G").exit_code == 0
+    expect run_command("undo d T2").exit_code == 0
+    expect run_command("list d T2").stdout == "1 A\n2 ?\n3 C\n4 D\n5 E\n6 F\n7 G\n"
+  })
+}
+
+test "an undo that's too late stays refused until the record moves on" with scenarios {
+  (command, reason) = each(
+    ("undo d T1", scanned_since),
+    ("restart d T1", "nothing to undo"),
+    ("close d T1 4", "that tray is already closed"),
+  )
+
+  with_intake(() => {
+    _ = feed("T1", "A B C")
+    expect run_command("pull d T1 3").exit_code == 0 and feed("T1", "A B C D").exit_code == 0
+    _ = run_command(command)
+    expect_refusal("undo d T1", reason)
+  })
+}
+
 fn expect_refusal(command: Str, reason: Str) {
   saved = read_file("d/journal")
   expect run_command(command) == CommandResult { exit_code: 1, stderr: "intake: {reason}\n" }
@@ -1185,7 +1216,7 @@ test "drawn corrections print and leave what a plain model does" (seed: u32) wit
       }
 
       correct_at_random(tray, edit center, edit rng)
-      if rng.below(3) == 0 { feed_more(tray, edit center, edit rng) }
+      for _ in 0..rng.below(3) { feed_more(tray, edit center, edit rng) }
       if rng.below(2) == 0 {
         expect_correction("undo d T{tray}", center.undo(tray), center.tally(tray, "open"))
       }
@@ -1207,13 +1238,16 @@ fn drawn_word(edit rng: random.Rng) -> Text {
   if rng.below(6) == 0 { "?" } else { "E{rng.below(9)}" }
 }
 
-// Feeds the whole list again, just as it was read, and two new envelopes.
+// Feeds the list again, just as it was read, and up to two new envelopes. It begins at the first
+// envelope or at a readable one, so that twins can't line it up in the wrong place.
 fn feed_more(tray: Int, edit center: Center, edit rng: random.Rng) {
-  words = center.lists[tray] + [drawn_word(edit rng), drawn_word(edit rng)]
+  list = center.lists[tray]
+  start = list[..rng.below(list.size + 1)].find_last_where(word => word != "?") else 0
+  words = list[start..] + List.filled_by(rng.below(3), _ => drawn_word(edit rng))
   shown = feed("T{tray}", words.join(" ")).stdout
   lines = shown.lines().filter(is_about_a_scan)
   held = lines.count(line => line.starts_with("held "))
-  expect lines.join("\n") == center.pass(tray, 0, words, held).join("\n")
+  expect lines.join("\n") == center.pass(tray, start, words, held).join("\n")
 }
 
 fn correct_at_random(tray: Int, edit center: Center, edit rng: random.Rng) {

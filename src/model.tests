@@ -11,7 +11,13 @@ pub type Center {
 }
 
 // A tray as it was before its last correction, and how many envelopes that left on the list.
-type Snapshot { list: List<Text>, pulled: List<Text>, record_size: Int, size_after: Int }
+type Snapshot {
+  list: List<Text>,
+  pulled: List<Text>,
+  record_size: Int,
+  size_after: Int,
+  number: Int,  // The first that the correction named.
+}
 
 pub fn Center.new(trays: Size) -> Center {
   empty = List.filled(trays, List<Text>())
@@ -81,6 +87,11 @@ pub fn Center.pass(edit self, tray: Int, start: Int, words: [Text], held: Int) -
     lines.push("counted {start + i + 1} {@label(tray, words[i])}")
   }
 
+  if held < words.size {
+    numbers = List.filled_by(words.size, i => start + i + 1)
+    @pass_over(tray, numbers.filter(number => number > saved), lined_up: numbers[..done])
+  }
+
   lines
 }
 
@@ -90,12 +101,23 @@ pub fn Center.restart(edit self, tray: Int) {
   @records[tray].push("correction: restarted")
 }
 
-fn Center.remember(edit self, tray: Int, added: Int) {
+fn Center.remember(edit self, tray: Int, number: Int, added: Int) {
   @undoable[tray] = Snapshot {
     list: @lists[tray],
     pulled: @pulled[tray],
     record_size: @records[tray].size,
     size_after: @lists[tray].size + added,
+    number,
+  }
+}
+
+// Forgets a correction that this pass has made it too late to undo.
+fn Center.pass_over(edit self, tray: Int, counted: [Int], lined_up: [Int]) {
+  before = @undoable.get(tray) else return
+  number = before.number
+  left_gap = before.size_after < before.list.size
+  if left_gap and (counted.has(number) or (lined_up.has(number - 1) and lined_up.has(number))) {
+    _ = @undoable.swap_remove(tray)
   }
 }
 
@@ -103,7 +125,7 @@ fn Center.remember(edit self, tray: Int, added: Int) {
 pub fn Center.key(edit self, tray: Int, number: Int, word: Str) -> List<Text> {
   was = @lists[tray].get(number - 1) else return []
   if was == word { return [] }
-  @remember(tray, added: 0)
+  @remember(tray, number, added: 0)
   action = "keyed {number} {was} as"
   @lists[tray][number - 1] = word
   @note_typed(tray, action, word)
@@ -111,7 +133,7 @@ pub fn Center.key(edit self, tray: Int, number: Int, word: Str) -> List<Text> {
 
 pub fn Center.insert(edit self, tray: Int, number: Int, word: Str) -> List<Text> {
   if number == 0 or number > @lists[tray].size + 1 { return [] }
-  @remember(tray, added: 1)
+  @remember(tray, number, added: 1)
   @lists[tray].insert(number - 1, word)
   @note_typed(tray, "inserted {number}", word)
 }
@@ -124,7 +146,7 @@ fn Center.note_typed(edit self, tray: Int, action: Str, word: Str) -> List<Text>
 
 pub fn Center.remove(edit self, tray: Int, first: Int, last: Int) -> List<Text> {
   if first == 0 or first > last or last > @lists[tray].size { return [] }
-  @remember(tray, added: first - last - 1)
+  @remember(tray, first, added: first - last - 1)
   var lines = List<Text>()
   for number in first..=last {
     lines.push("removed {number} {@lists[tray].remove(first - 1)}")
@@ -136,7 +158,7 @@ pub fn Center.remove(edit self, tray: Int, first: Int, last: Int) -> List<Text> 
 
 pub fn Center.pull(edit self, tray: Int, number: Int) -> List<Text> {
   if number == 0 or number > @lists[tray].size { return [] }
-  @remember(tray, added: -1)
+  @remember(tray, number, added: -1)
   word = @lists[tray].remove(number - 1)
   @pulled[tray].push(word)
   @records[tray].push("correction: pulled {number} {word}")

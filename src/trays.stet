@@ -39,6 +39,7 @@ pub table Refusal   | message: LogLine {
   first_after_last  | "the first number is after the last"
   nothing_to_key    | "that's what the list already has there"
   nothing_to_undo   | "nothing to undo"
+  scanned_since     | "that place in the list has been scanned since, so it can't be undone"
 }
 
 // `copies` has every barcode that was ever seen in this tray, and how many envelopes have it, on
@@ -49,6 +50,8 @@ pub type Tray {
   pub readonly copies: Map<Barcode, Int> = Map(),
   pulled: Map<Barcode, Int> = Map(),
   pub readonly corrections: List<Entry> = [],
+  // The record ends with a correction, and later scans rest on it, so it's too late to undo it.
+  pub readonly is_scanned_since: Bool = false,
   pub readonly hand_count: Size? = none,
 }
   claim if @hand_count is some(total) {
@@ -202,6 +205,7 @@ pub fn Tray.apply(edit self, event: Event) {
   claim if succeeds { @follows(old self, event) } else { identical(self, old self) }
 
   if @is_closed() { fail Refusal.already_closed }
+  saved = @scans.size
   match event {
     :counted(scan) => @count(scan)
     :held(scan) => @see(scan)
@@ -214,6 +218,26 @@ pub fn Tray.apply(edit self, event: Event) {
     :corrected(:pull(number)) => @pull(number)
     :corrected(:undo) => @undo()
   }
+
+  match event {
+    :counted(_) => @note_pass(saved, overlap: 0)
+    :aligned(overlap, _) => @note_pass(saved, overlap)
+    :restarted | :corrected(_) => @is_scanned_since = false
+    :held(_) | :closed(_) => {}
+  }
+}
+
+// The scanner has passed over the last `overlap` of the `saved` envelopes, and all after those.
+fn Tray.note_pass(edit self, saved: Size, overlap: Size) {
+  some(:made(change)) = @corrections.last() else return
+  first = saved - overlap + 1
+  rests_on_change = match change {
+    :keyed(_, _, _) | :inserted(_, _) => false
+    :removed(number, _) | :pulled(number, _) =>
+      number <= @scans.size and (saved < number or first < number)
+  }
+
+  if rests_on_change { @is_scanned_since = true }
 }
 
 // Returns none if the event is refused. It's for claims, which can't call `apply`.
