@@ -772,25 +772,6 @@ test "an undo prints no flag, and clears none of a barcode seen in two trays" wi
   })
 }
 
-test "an undo drops the copy that a rescan read on an envelope typed as unreadable" with scenarios {
-  (command, refeed, line) =
-    each(("key", "A B A D E", "keyed 3 C as ?"), ("insert", "A B A C D E", "inserted 3 ?"))
-
-  with_intake(() => {
-    _ = feed("T1", "A B C D")
-    expect run_command("{command} d T1 3 NOREAD").exit_code == 0
-    expect feed("T1", refeed).stdout.contains("rescan 3 A DUPLICATE: 2 times in this tray\n")
-    expect run_command("undo d T1").exit_code == 0
-    expect run_command("list d T1").stdout == "1 A\n2 B\n3 C\n4 D\n5 E\n"
-    expect run_command("close d T1 5").stdout == """
-      tray T1 is closed: 5 envelopes, 5 readable and 0 unreadable
-      correction: {line}
-      correction: undid {line}
-
-      """
-  })
-}
-
 const scanned_since = "that place in the list has been scanned since, so it can't be undone"
 
 test "an undo doesn't return envelopes that a refeed has counted again" with scenarios {
@@ -805,6 +786,22 @@ test "an undo doesn't return envelopes that a refeed has counted again" with sce
     _ = feed("T1", saved)
     expect run_command(slip).exit_code == 0 and feed("T1", refeed).exit_code == 0
     expect_refusal("undo d T1", scanned_since)
+  })
+}
+
+test "an undo doesn't drop or overwrite an envelope that a refeed has covered" with scenarios {
+  (saved, slip, refeed, line) = each(
+    ("A B C", "insert d T1 4 '?'", "A B C A E", "envelope 4"),
+    ("A B C D", "insert d T1 3 '?'", "A B A C D E", "envelope 3"),
+    ("A B C D", "key d T1 3 '?'", "A B A D E", "envelope 3"),
+    ("A B C D", "key d T1 2 A", "? C D", "envelope 2"),
+  )
+
+  with_intake(() => {
+    _ = feed("T1", saved)
+    expect run_command(slip).exit_code == 0 and feed("T1", refeed).exit_code == 0
+    expect_refusal("undo d T1", scanned_since)
+    expect run_command("duplicates d").stdout == "DUPLICATE A: tray T1 envelope 1, tray T1 {line}\n"
   })
 }
 
