@@ -1162,15 +1162,19 @@ fn drawn_pass(start: Int, end: Int, edit rng: random.Rng) -> List<Text> {
   List.filled_by(end - start, i => if rng.below(4) == 0 { "?" } else { "E{start + i}" })
 }
 
-fn drawn_slip(tray: Str, size: Int, edit rng: random.Rng) -> Text {
-  number = 1 + rng.below(size)
-  match rng.below(2) {
-    0 => "remove d {tray} {number} {number + rng.below(size - number + 1)}"
-    else => "pull d {tray} {number}"
+fn drawn_slip(tray: Str, list: [Text], edit rng: random.Rng) -> Text {
+  number = 1 + rng.below(list.size)
+  typed = if list[number - 1] == "?" { "E{number - 1}" } else { "NOREAD" }
+  match rng.below(4) {
+    0 => "remove d {tray} {number} {number + rng.below(list.size - number + 1)}"
+    1 => "pull d {tray} {number}"
+    2 => "key d {tray} {number} {typed}"
+    else => "insert d {tray} {number + rng.below(2)} {typed}"
   }
 }
 
-// The slip is only in the list, so the operator goes on feeding the real envelopes in order.
+// The slip is only in the list, so the operator goes on feeding the real envelopes in order. `real`
+// has each one that has been counted or lined up, with its barcode if that was ever read.
 test "after a slip and any refeeds, an undo leaves the real tray or is refused" (seed: u32)
     with scenarios {
   set_time_limit(120s)
@@ -1178,23 +1182,25 @@ test "after a slip and any refeeds, an undo leaves the real tray or is refused" 
     var rng = random.new(seed)
     for round in 0..8 {
       tray = "T{round}"
-      var reached = 1 + rng.below(7), was_lined_up = false
-      _ = feed(tray, drawn_pass(0, reached, edit rng).join(" "))
-      expect run_command(drawn_slip(tray, reached, edit rng)).exit_code == 0
+      var real = drawn_pass(0, 1 + rng.below(7), edit rng), was_lined_up = false
+      _ = feed(tray, real.join(" "))
+      expect run_command(drawn_slip(tray, real, edit rng)).exit_code == 0
       for _ in 0..rng.below(4) {
-        start = rng.below(reached)
-        end = start + 1 + rng.below(reached - start + 3)
-        if feed(tray, drawn_pass(start, end, edit rng).join(" ")).exit_code == 0 {
-          reached = max(reached, end)
-          was_lined_up = true
+        start = rng.below(real.size)
+        pass = drawn_pass(start, start + 1 + rng.below(real.size - start + 3), edit rng)
+        if feed(tray, pass.join(" ")).exit_code != 0 { continue }
+        was_lined_up = true
+        real.grow_to(start + pass.size, "?")
+        for i, word in pass {
+          if word != "?" { real[start + i] = word }
         }
       }
 
       undone = run_command("undo d {tray}")
       if was_lined_up and undone.stderr.contains("scanned since") { continue }
-      listed = run_command("list d {tray}").stdout
-      expect undone.exit_code == 0 and listed.lines().size == reached
-      for at, line in listed.lines() { expect line == "{at + 1} E{at}" or line == "{at + 1} ?" }
+      expect undone.exit_code == 0
+      expect run_command("list d {tray}").stdout
+        == List.filled_by(real.size, at => "{at + 1} {real[at]}\n").join("")
     }
   })
 }
