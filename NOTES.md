@@ -4,7 +4,8 @@
 None.
 
 ## Rules that must always hold
-1. An envelope that's fed again is counted once. In a properly fed tray, `undo` never lists it twice.
+1. An envelope that's fed again is counted once. In a properly fed tray, `undo` never lists it
+   twice, and never drops or overwrites what a later scan counted or lined up.
 2. A barcode that was seen in another tray is always flagged, even while it's held, and so is one
    with two copies in one tray. A copy is an envelope that's on the list or was pulled from it, even
    before a restart. One whose pull was undone no longer counts as pulled. A rescan alone is never
@@ -49,9 +50,6 @@ None.
   command line. So is a number that's too large for a signed 64-bit integer.
 - A barcode can be keyed as unreadable. Keying `?` on an unreadable envelope is keying what's
   already there.
-- If a rescan has supplied the barcode of an envelope that was keyed or inserted as `?`, `undo`
-  still gives it back what it had, or takes it off the list. The rescan's barcode loses that copy
-  and stays seen, and the `undid` line has the `?` that was typed.
 - Ctrl-C, SIGTERM or SIGHUP saves the scans that have been read, prints the tally, and ends `scan`
   by that signal. If saving takes over 5 seconds, it ends without them.
 - A `JAM` gives up the scans held before it, so a scan that ends right after one exits with 0.

@@ -119,7 +119,8 @@ undo, there's `nothing to undo`.
 `undo` is refused, with `scanned since`, once later scans rest on the correction:
 
 - for a `remove` or `pull`, if `scan` has counted an envelope at the first number that it named, or
-  has lined up one refeed that covers the envelopes on both sides of the gap.
+  has lined up one refeed that covers the envelopes on both sides of the gap;
+- for a `key` or `insert`, if a lined-up refeed has covered that envelope.
 
 Only positions matter, readable or not, and held scans prevent nothing. Mend the list with another
 correction instead. An undo that an older build recorded stands.

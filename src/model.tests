@@ -115,10 +115,13 @@ fn Center.remember(edit self, tray: Int, number: Int, added: Int) {
 fn Center.pass_over(edit self, tray: Int, counted: [Int], lined_up: [Int]) {
   before = @undoable.get(tray) else return
   number = before.number
-  left_gap = before.size_after < before.list.size
-  if left_gap and (counted.has(number) or (lined_up.has(number - 1) and lined_up.has(number))) {
-    _ = @undoable.swap_remove(tray)
+  is_too_late = if before.size_after < before.list.size {
+    counted.has(number) or (lined_up.has(number - 1) and lined_up.has(number))
+  } else {
+    lined_up.has(number)
   }
+
+  if is_too_late { _ = @undoable.swap_remove(tray) }
 }
 
 // Each correction returns its lines, without the tally. It has none if it's refused.

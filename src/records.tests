@@ -128,3 +128,18 @@ test "a missing line, or an event that the rules refuse, is damage" {
   expect replayed(journal_of([[:closed(1)]])) fails Damaged { line: 2 }
   expect replayed("") fails Damaged { line: 1 }
 }
+
+test "a saved undo drops the copy that a rescan read on an envelope typed as unreadable" {
+  (correction, refeed) = each(
+    (Event.corrected(:key(3, :unreadable)), "A B A D"),
+    (Event.corrected(:insert(3, :unreadable)), "A B A C D"),
+  )
+
+  fed = scans_of(refeed)
+  ledger = replayed(journal_of([
+    scans_of("A B C D").map(scan => Event.counted(scan)),
+    [correction, :aligned(fed.size, fed), :corrected(:undo)],
+  ]))
+
+  expect ledger.tray("T1").scans == scans_of("A B C D") and ledger.duplicates().is_empty()
+}

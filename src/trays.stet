@@ -232,7 +232,7 @@ fn Tray.note_pass(edit self, saved: Size, overlap: Size) {
   some(:made(change)) = @corrections.last() else return
   first = saved - overlap + 1
   rests_on_change = match change {
-    :keyed(_, _, _) | :inserted(_, _) => false
+    :keyed(number, _, _) | :inserted(number, _) => first <= number
     :removed(number, _) | :pulled(number, _) =>
       number <= @scans.size and (saved < number or first < number)
   }
@@ -380,8 +380,9 @@ fn Tray.pull(edit self, number: Int) {
   @corrections.push(:made(:pulled(number, scan)))
 }
 
-// Later scans only add to the list's end, so the change's numbers still hold. But a rescan may have
-// read an envelope that was typed as unreadable, so the copy to drop is the one on the list.
+// Later scans only add to the list's end, so the change's numbers still hold. In an older journal,
+// a rescan may have read an envelope that was typed as unreadable, so the copy to drop is the one
+// on the list.
 fn Tray.undo(edit self) {
   proved require @hand_count is none
 
