@@ -404,6 +404,52 @@ test "a missing or damaged journal, or a bad name, stops the command" with scena
   })
 }
 
+fn warning(action: Str, bytes: Int) -> Text {
+  count = bytes.with_noun("byte", "bytes")
+  "intake: {action} an unfinished end of the journal ({count}), so records may be missing\n"
+}
+
+// Saves three trays and closes one, and returns the journal.
+fn save_three_trays() -> List<u8> {
+  for (tray, words) in [("T1", "A B C"), ("T2", "D E A"), ("T3", "F")] { _ = feed(tray, words) }
+  expect run_command("pull d T2 1").exit_code == 0 and run_command("close d T1 3").exit_code == 0
+  scenarios.read_file_bytes("d/journal") else panic("it was set up")
+}
+
+test "trays don't vanish without a word if the journal's end is zeroed" with scenarios {
+  with_intake(() => {
+    saved = save_three_trays()
+    write_file("d/journal", saved[..40] + List.filled(saved.size - 40, u8(0)))
+    lost = saved.size - "intake journal 1\n".size
+    for command in ["status d", "duplicates d"] {
+      expect run_command(command) == CommandResult { stderr: warning("ignored", lost) }
+    }
+
+    expect feed("T4", "A").stderr == warning("ignored", lost) + warning("dropped", lost)
+    expect run_command("status d")
+      == CommandResult { stdout: "tray T4 is open: 1 envelope, 1 readable and 0 unreadable\n" }
+  })
+}
+
+test "the trays before a zeroed end are still shown" with scenarios {
+  with_intake(() => {
+    write_file(
+      "d/journal",
+      """
+        intake journal 1
+        a31a9c88 \{"at":"2027-01-08T00:14:54.625781Z","tray":"T1","events":[\{"counted":\{"code":"A"}},\{"counted":\{"code":"B"}},\{"counted":\{"code":"C"}}]}
+        6222b3b2 \{"at":"2027-01-08T00:14:54.627393Z","tray":"T1","events":[\{"closed":3}]}
+        31877a60 \{"at":"2027{"\u{0}".repeat(200)}
+        """,
+    )
+
+    expect run_command("status d") == CommandResult {
+      stdout: "tray T1 is closed: 3 envelopes, 3 readable and 0 unreadable\n",
+      stderr: warning("ignored", 220),
+    }
+  })
+}
+
 test "a tray closes only at its hand count, and then stays as it is" with scenarios {
   with_intake(() => {
     _ = feed("T1", "A ? C")
