@@ -450,6 +450,51 @@ test "the trays before a zeroed end are still shown" with scenarios {
   })
 }
 
+// The journal is cut anywhere, and zeros may follow. Some of these commands are then refused.
+test "every command warns of just the bytes that it passes over, and otherwise acts the same" (
+  seed: u32,
+) with scenarios {
+  set_time_limit(120s)
+  with_intake(() => {
+    var rng = random.new(seed)
+    saved = save_three_trays()
+    for command in [
+      "scan d T2", "close d T2 2", "restart d T2", "key d T2 1 K", "insert d T2 1 K",
+      "remove d T2 1 1", "pull d T2 1", "undo d T2", "corrections d T2", "list d T2",
+      "duplicates d", "status d",
+    ] {
+      kept = saved[..saved.size - rng.below(saved.size - "intake journal 1".size)]
+      sound = kept[..(kept.find_last('\n') else panic("it has the header")) + 1]
+      write_file("d/journal", sound)
+      expected = run_command(command)
+      expect not expected.stderr.contains("records may be missing")
+
+      damaged = kept + List.filled(rng.below(2) * rng.below(600), u8(0))
+      write_file("d/journal", damaged)
+      shown = run_command(command)
+      lost = damaged.size - sound.size
+      var warnings = if lost > 0 { warning("ignored", lost) } else { "" }
+      if scenarios.read_file_bytes("d/journal") is some(left) and not left.starts_with(damaged) {
+        warnings += warning("dropped", lost)
+      }
+
+      expect shown == CommandResult { ..expected, stderr: warnings + expected.stderr }
+    }
+  })
+}
+
+test "a running scan warns of an unfinished end that another run left" with scenarios {
+  with_intake(() => {
+    scanner = start_command("scan d T1")
+    scanner.type_text("A\n")
+    expect becomes_true(1s, () => scanner.stdout().contains("counted 1 A"))
+    write_file("d/journal", ((read_file("d/journal") else panic("it was set up")).bytes) + "1")
+    scanner.type_text("B\n")
+    expect becomes_true(1s, () => scanner.stdout().contains("counted 2 B"))
+    expect scanner.stderr() == warning("dropped", 1)
+  })
+}
+
 test "a tray closes only at its hand count, and then stays as it is" with scenarios {
   with_intake(() => {
     _ = feed("T1", "A ? C")

@@ -34,6 +34,13 @@ test "$(grep -c '^removed ' shown)" = 1000000
 test "$(wc -l < record)" = 3000003
 "$PROGRAM" close mended T1 0 | grep '^correction: ' | cmp - record
 
+# As many are being written while other commands read, and none takes a line for an unfinished end.
+"$PROGRAM" init watched
+seq 1000000 | "$PROGRAM" scan watched T1 > /dev/null 2>> warnings &
+for _ in $(seq 10); do "$PROGRAM" status watched > /dev/null 2>> warnings; done
+wait $!
+test ! -s warnings
+
 # A scanner reads nothing for a long stretch, so the advice has to reach back by more than that.
 "$PROGRAM" init blind
 { seq 20000 | sed 's/.*/?/'; seq 20001 50000; } | "$PROGRAM" scan blind T1 > /dev/null
