@@ -27,6 +27,7 @@ None.
 11. No correction clears the flag of a barcode seen in two trays, and pulling clears no flag at all.
 12. Undoing a correction straight away leaves the list and the pulled copies exactly as they were
     before it.
+13. No command passes over part of the journal silently, and a sound journal never warns.
 
 ## Other rules
 - A line ends with CR, LF or both. Blank lines and the spaces around a barcode are ignored.
@@ -58,3 +59,5 @@ None.
 - A sync that fails or is killed leaves a file named `syncing.N` in the folder. The next change or
   `corrections` then replaces the journal with a fresh copy, and needs room for it. So whoever makes
   changes has to be able to write the folder, as well as the journal.
+- A command that changes the records warns of an unfinished end twice: when it reads the journal and
+  ignores that end, and when it drops it. `init` reads nothing, so it doesn't warn.

@@ -153,10 +153,12 @@ were seen but aren't on the list, and the duplicates, in that order.
 - Once a journal has a correction, a build from before these commands reports it as damaged. So
   does a build from before `undo`, once it has an undo. So update all the scanners that share a
   folder together.
-- A last journal line that's cut short, or has zeros in it, doesn't stop the program, since a power
-  cut leaves those. It's dropped with a message at the next change. So disk damage at the journal's
-  end can pass for a power cut, and could reopen a closed tray. Any other damage stops every command
-  that reads the journal, with the line's number.
+- **Damage at the journal's end can lose any number of trays,** with their flags, or reopen a closed
+  one. A last line that's cut short or has zeros in it can't be told from a power cut's, however
+  long it is, so it doesn't stop the program. Every command that reads the journal ignores it, and
+  the next change drops it. Each says so on standard error, with the number of bytes and
+  `records may be missing`, so then check `status` against the trays. **A cut at a line's end gets
+  no warning.** Any other damage stops every command that reads the journal, with the line's number.
 
 ## What's proved
 

@@ -2,6 +2,7 @@
 // flock, and each reads what the others have added before it decides anything.
 import crc
 import io
+import system
 import ./ledger { Draft, Ledger, TrayName }
 import ./records { Position, Record }
 
@@ -41,7 +42,14 @@ pub fn Journal.open(folder: Path) -> Journal {
 
   var ledger = Ledger.new(), position = Position.start()
   position.replay(contents, edit ledger)
+  if contents.size > position.end { warn_of_end("ignored", contents.size - position.end) }
   Journal { folder, ledger, position }
+}
+
+// A crash leaves an unfinished end, but so does damage that has wiped out any number of lines.
+fn warn_of_end(action: Str, bytes: Int) {
+  count = system.unquoted_line(bytes.with_noun("byte", "bytes"))
+  Log.line("intake: {action} an unfinished end of the journal ({count}), so records may be missing")
 }
 
 // Lets `decide` add events to an up-to-date ledger, and returns once they're on the disk. After a
@@ -138,7 +146,7 @@ fn Journal.catch_up(edit self, edit log: io.Appender) {
   rest = log.file.read_exact(@position.end, log.size - @position.end) else fail Trouble.rewritten
   @position.replay(rest, edit @ledger, @own_tray)
   if log.size > @position.end {
-    Log.line("intake: dropped {log.size - @position.end} bytes of a write that a crash cut short")
+    warn_of_end("dropped", log.size - @position.end)
     log.cut_to(@position.end)
   }
 
