@@ -488,7 +488,7 @@ test "a running scan warns of an unfinished end that another run left" with scen
     scanner = start_command("scan d T1")
     scanner.type_text("A\n")
     expect becomes_true(1s, () => scanner.stdout().contains("counted 1 A"))
-    write_file("d/journal", ((read_file("d/journal") else panic("it was set up")).bytes) + "1")
+    write_file("d/journal", "{read_file("d/journal") else panic("it was set up")}1")
     scanner.type_text("B\n")
     expect becomes_true(1s, () => scanner.stdout().contains("counted 2 B"))
     expect scanner.stderr() == warning("dropped", 1)
@@ -1208,6 +1208,65 @@ test "a tray that's being scanned is kept from other commands until its recorder
     scanner.signal(:kill)
     _ = scanner.wait_for_exit(1s)
     expect run_command("close d T1 2").exit_code == 0
+  })
+}
+
+// Scanners T0, T1 and so on, which are fed an envelope at every `gap`.
+type Belts { scanners: List<HostProcess>, gap: Duration, fed: Int = 0 }
+
+fn Belts.start(count: Size, gap: Duration) -> Belts {
+  Belts { scanners: List.filled_by(count, tray => start_command("scan d T{tray}")), gap }
+}
+
+// Returns whether `is_done` became true in that time.
+fn Belts.feed_until(edit self, limit: Duration, is_done: fn() -> Bool) -> Bool {
+  end = Clock.monotonic() + limit
+  while not is_done() {
+    if Clock.monotonic() >= end { return false }
+    @fed += 1
+    for tray, scanner in @scanners { scanner.type_text("T{tray}-{@fed}\n") }
+    scenarios.wait(@gap)
+  }
+
+  true
+}
+
+fn Belts.feed_for(edit self, time: Duration) { _ = @feed_until(time, () => false) }
+
+// The command has to succeed in that time. It's given T0's first barcode as its input.
+fn Belts.expect_finished(edit self, command: Str, limit: Duration) -> Text {
+  waiter = start_command(command, piped_input: "T0-1\n".bytes)
+  expect @feed_until(limit, () => waiter.exit_code() is not none)
+  expect waiter.exit_code() == 0 and waiter.stderr() == ""
+  waiter.stdout()
+}
+
+// Each scanner has to show an envelope that's fed from now on, in that time.
+fn Belts.expect_counting(edit self, limit: Duration) {
+  line = "\ncounted {@fed + 1} "
+  scanners = @scanners
+  expect @feed_until(limit, () => scanners.all(scanner => scanner.stdout().contains(line)))
+}
+
+// A turn has two syncs, and a scan waits for three turns: to read, to begin, and to count. Each
+// time, every other scanner may go first twice.
+test "however slow the disk and busy the scanners, every run gets its turns" with scenarios {
+  set_time_limit(120s)
+  (count, sync) = each((1, 250ms), (1, 3s), (2, 250ms), (3, 1s))
+  turn = sync * 2 + 100ms
+  wait = turn * (2 * count + 1)
+  with_intake(() => {
+    _ = feed("old", "A B")
+    scenarios.set_disk_fault(:slow(sync))
+    var belts = Belts.start(count, gap: sync / 2)
+    belts.feed_for(wait * 3)
+    expect belts.expect_finished("scan d new", wait * 3).contains("DUPLICATE: seen in tray T0\n")
+    for command in ["pull d old 1", "corrections d old", "close d old 1"] {
+      _ = belts.expect_finished(command, wait * 2)
+    }
+
+    _ = belts.expect_finished("status d", wait)
+    belts.expect_counting(wait)
   })
 }
 
