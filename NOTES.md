@@ -28,6 +28,8 @@ None.
 12. Undoing a correction straight away leaves the list and the pulled copies exactly as they were
     before it.
 13. No command passes over part of the journal silently, and a sound journal never warns.
+14. No busy scanner keeps another command waiting indefinitely, and killing a waiting run holds
+    nobody up.
 
 ## Other rules
 - A line ends with CR, LF or both. Blank lines and the spaces around a barcode are ignored.
@@ -55,7 +57,8 @@ None.
   by that signal. If saving takes over 5 seconds, it ends without them.
 - A `JAM` gives up the scans held before it, so a scan that ends right after one exits with 0.
 - A run that's suspended while it writes the journal holds up all the others until it goes on or
-  ends.
+  ends. One that's suspended while it waits adds up to a third of a second to each of their turns,
+  and they then go in no set order.
 - A sync that fails or is killed leaves a file named `syncing.N` in the folder. The next change or
   `corrections` then replaces the journal with a fresh copy, and needs room for it. So whoever makes
   changes has to be able to write the folder, as well as the journal.

@@ -85,6 +85,11 @@ envelopes, or 330 MB if they were all removed and returned. A long run of unread
 envelopes is slow to line up, and the other scanners wait meanwhile: a few seconds for a run of
 40,000.
 
+Runs take turns at the journal, however busy a scanner is. A turn usually takes one or two syncs,
+and a waiting run can expect each other one to go first once or twice. With syncs of 250 ms, a scan
+of one envelope takes about 2.5 seconds beside a scanner that's never idle, and 9 beside four. Older
+builds don't give way, so update all the scanners that share a folder together.
+
 ## Correcting a tray
 
 Stop the tray's scan, and find the numbers with `list`. When a refeed doesn't match, `scan` also

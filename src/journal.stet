@@ -5,6 +5,7 @@ import io
 import system
 import ./ledger { Draft, Ledger, TrayName }
 import ./records { Position, Record }
+import ./waiting_room
 
 pub type Trouble = not_set_up | rewritten | tray_busy | scanner_busy
 
@@ -36,7 +37,9 @@ pub fn Journal.open(folder: Path) -> Journal {
   }
 
   // The lock is released before the replay, so that no scanner waits for that.
+  place = waiting_room.enter(folder)
   file.lock(shared: true)
+  _ = take place
   contents = file.read_all()
   file.unlock()
 
@@ -124,7 +127,9 @@ fn take_turn(folder: Path, take bookmark: io.Bookmark?) -> io.Appender {
   claim io.Appender.add never called
 
   loop {
+    place = waiting_room.enter_when_empty(folder, journal_path(folder))
     log = io.open_appender(journal_path(folder), bookmark.take())
+    _ = take place
     marker = sync_marker(folder, log)
     if not io.exists(marker) { return log }
     io.save(journal_path(folder), log.file.read_all())

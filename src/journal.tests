@@ -1,4 +1,5 @@
 import clock { FakeRandom }
+import file_details
 import system { FakeDisk, FakeLog }
 import ./helpers { scans_of }
 import ./records { TrayTaken }
@@ -61,7 +62,7 @@ test "whatever else fails with a sync, what's saved afterward survives a power c
 
   // The line is long enough to begin a new block, which a failed sync loses for good.
   Disk.syncs_before_failure = each(0..4)
-  Disk.failing_calls = [each(0..80)]
+  Disk.failing_calls = [each(0..120)]
   first.count("T1", "B".repeat(5000)) catch _ {}
   Disk.syncs_before_failure = none
   Disk.failing_calls = []
@@ -97,4 +98,11 @@ test "a run stops if another changes its tray between two of its own changes" {
   second.change("T1", (edit draft) => draft.record(event))
   expect first.count("T1", "B") fails TrayTaken {}
   expect Journal.open("d").ledger == second.ledger
+}
+
+test "a user who may only read waits in the room like any other" {
+  create("d")
+  file_details.chmod("d/journal", 0o444)
+  file_details.chmod("d", 0o555)
+  expect waiting_room.enter("d") is not none and saved_scans("T1").is_empty()
 }

@@ -4,6 +4,7 @@ import server/scenarios {
   CommandResult, HostProcess, becomes_true, check_all_or_nothing, check_concurrent, power_loss,
   read_file, run_command, start_command, write_file,
 }
+import unix
 import ./model { Center, printed_on }
 
 fn with_intake(scene: fn()) {
@@ -1266,7 +1267,50 @@ test "however slow the disk and busy the scanners, every run gets its turns" wit
     }
 
     _ = belts.expect_finished("status d", wait)
-    belts.expect_counting(wait)
+
+    // A scanner may already be waiting with earlier envelopes.
+    belts.expect_counting(wait * 2)
+  })
+}
+
+test "a waiting run that's killed or suspended doesn't lock the others out" with scenarios {
+  set_time_limit(120s)
+  signal: unix.SignalKind = each(:kill, :stop)
+  (command, delay) = each(("status d", 50ms), ("close d old 1", 50ms), ("close d old 1", 1100ms))
+  with_intake(() => {
+    _ = feed("old", "A")
+    scenarios.set_disk_fault(:slow(1s))
+    var belts = Belts.start(1, gap: 50ms)
+    belts.expect_counting(10s)
+    waiter = start_command(command)
+    belts.feed_for(delay)
+    expect waiter.exit_code() is none
+    waiter.signal(signal)
+    belts.expect_counting(if signal is :kill { 2500ms } else { 3500ms })
+    _ = belts.expect_finished("list d old", 2s)
+    if signal is :stop {
+      waiter.signal(:cont)
+      expect belts.feed_until(5s, () => waiter.exit_code() == 0)
+    }
+  })
+}
+
+test "every run that waits long for a suspended writer says so" with scenarios {
+  with_intake(() => {
+    scanners = List.filled_by(3, tray => start_command("scan d T{tray}"))
+    expect becomes_true(1s, () => scanners.all(scanner => not scanner.stdout().is_empty()))
+    scenarios.set_disk_fault(:slow(1s))
+    for scanner in scanners {
+      scanner.type_text("A\n")
+      scenarios.wait(200ms)
+      scanners[0].signal(:stop)
+    }
+
+    scenarios.wait(12s)
+    for scanner in scanners[1..] {
+      expect scanner.stderr()
+        .starts_with("waiting for the lock on d/journal: end the run that has it")
+    }
   })
 }
 
