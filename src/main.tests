@@ -116,6 +116,57 @@ test "a refeed that couldn't be read is followed by a request for a longer one" 
   })
 }
 
+const last_resort = "if that keeps failing, use `intake restart` and feed the whole tray"
+
+test "a restart isn't advised while a shorter refeed would line up" with scenarios {
+  with_intake(() => {
+    _ = feed("T1", "A B C D E")
+    expect feed("T1", "? ? ? ? ? JAM C D E F") == CommandResult {
+      stdout: """
+        tray T1 has 5 envelopes saved: back up to envelope 3 (C) or earlier, and feed again
+        send JAM before you feed, in case older scans are still waiting
+        held ?
+        held ?
+        held ?
+        held ?
+        held ?
+        UNSURE: the refeed doesn't match the end of the saved list
+        not counting: back up to exactly envelope 3 (C), send JAM, and feed again
+        {last_resort}
+        if the list is wrong, stop and correct it: it ends 1 A, 2 B, 3 C, 4 D, 5 E
+        tray T1 has 5 envelopes saved: back up to envelope 3 (C) or earlier, and feed again
+        held C
+        held D
+        lined up: the refeed began at envelope 3
+        rescan 3 C
+        rescan 4 D
+        rescan 5 E
+        counted 6 F
+        tray T1 is open: 6 envelopes, 6 readable and 0 unreadable
+
+        """,
+    }
+
+    expect feed("T2", "e f g e JAM e f g e").stdout.contains("""
+      UNSURE: the refeed fits in more than one place
+      not counting: back up to exactly envelope 2 (f), send JAM, and feed again
+      {last_resort}
+      tray T2 is open
+      """)
+    expect feed("T3", "P Q ? JAM P Q").stdout.contains("""
+      UNSURE: the refeed ended before it could be lined up
+      not counted: back up to envelope 1 (P) or earlier, and feed again
+      tray T3 is open
+      """)
+    expect feed("T4", "e f g e JAM e f g").stdout.contains("""
+      UNSURE: the refeed ended before it could be lined up
+      not counted: back up to exactly envelope 2 (f), and feed again
+      {last_resort}
+      tray T4 is open
+      """)
+  })
+}
+
 test "a refeed that doesn't match is followed by the end of the saved list" with scenarios {
   (saved, fed, ending) = each(
     ("A", "X", "1 A"),
