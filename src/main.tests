@@ -399,6 +399,37 @@ test "whatever a scanner sent before its first JAM, the list is as if it had sen
   })
 }
 
+// The refeed is the list's end, read just as before or not at all, and it may stop early.
+test "after UNSURE, the advice lines up, and is only to restart if a JAM's is too" (seed: u32)
+    with scenarios {
+  set_time_limit(120s)
+  with_intake(() => {
+    var rng = random.new(seed)
+    for round in 0..8 {
+      tray = "T{round}"
+      saved = List.filled_by(1 + rng.below(6), _ => drawn_word(edit rng))
+      start = rng.below(saved.size)
+      refeed = saved[start..saved.size - rng.below(2)].map(word => if rng.below(3) == 0 {
+        word
+      } else {
+        "?"
+      })
+
+      _ = feed(tray, saved.join(" "))
+      shown = feed(tray, refeed.join(" ")).stdout
+      (before, some(after)) = shown.cut_text("\nnot count") else continue
+      (_, some(named)) = after.lines()[0].cut_text(" envelope ") else {
+        expect after.contains("use `intake restart`") and before.contains("use `intake restart`")
+        continue
+      }
+
+      number = named.cut(' ').0.to_int() else panic("it's numbered")
+      clean = saved[number - 1..].map(word => if word == "?" { "NEW" } else { word })
+      expect feed(tray, clean.join(" ")).stdout.contains("the refeed began at envelope {number}\n")
+    }
+  })
+}
+
 test "a refeed or a line that stops early isn't counted" with scenarios {
   with_intake(() => {
     _ = feed("T1", "A B C D")
