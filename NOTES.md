@@ -10,8 +10,8 @@ None.
    with two copies in one tray. A copy is an envelope that's on the list or was pulled from it, even
    before a restart. One whose pull was undone no longer counts as pulled. A rescan alone is never
    flagged.
-3. An ambiguous overlap is never resolved by guessing. The operator is asked for a longer one, and
-   nothing is counted meanwhile.
+3. An ambiguous overlap is never resolved by guessing. The operator is asked for a longer one, or
+   else an exact one or a restart, and nothing is counted meanwhile.
 4. A tray closes only when its readable and unreadable envelopes add up to the hand count.
 5. A closed tray's list never changes.
 6. What `scan` has shown as counted, or `close` as closed, survives a crash or a power cut.

@@ -72,8 +72,10 @@ enough.
 
 The envelope that `scan` names is usually the third from the end. It's further back when unreadable
 envelopes or duplicates could make that refeed ambiguous, and if no envelope will do, `scan` says to
-restart the tray. The advice is sure rather than short, so after a run of 20 unreadable envelopes it
-goes back by more than 20. It's only advice, and any refeed that meets the rule is accepted.
+restart the tray. After `UNSURE` it asks for a longer refeed. If no longer one will do, it says to
+back up to `exactly` the envelope that a fresh `JAM` would name, and to restart only if that keeps
+failing. The advice is sure rather than short, so after a run of 20 unreadable envelopes it goes
+back by more than 20. It's only advice, and any refeed that meets the rule is accepted.
 
 A barcode counts as seen in a tray even if it was only held, or was read before a restart. So staff
 may get a flag for an envelope that only moved.

@@ -175,13 +175,24 @@ pub fn instructions(name: TrayName, tray: Tray) -> Text {
 pub const jam_reminder = "send JAM before you feed, in case older scans are still waiting\n"
 pub const jam_missing = "not counting: send JAM first\n"
 
+const restart_advice = "use `intake restart` and feed the whole tray"
+
 // `signal` is what the operator has to do between backing up and feeding.
 fn advice(tray: Tray, reach: Size, signal: Str) -> Text {
-  at = align.suggest_start(tray.scans, reach)
-    else return "there's too little to line up with, so use `intake restart` and feed the whole tray"
+  if align.suggest_start(tray.scans, reach) is some(at) {
+    return "back up to {envelope_at(tray, at)} or earlier, {signal}and feed again"
+  }
 
-  "back up to envelope {at + 1} ({tray.scans[at].label()}) or earlier, {signal}and feed again"
+  // No longer refeed is sure to work, but a shorter one may be. Going further back has just failed.
+  if align.suggest_start(tray.scans, 0) is some(at) {
+    return "back up to exactly {envelope_at(tray, at)}, {signal}and feed again\n"
+      + "if that keeps failing, {restart_advice}"
+  }
+
+  "there's too little to line up with, so {restart_advice}"
 }
+
+fn envelope_at(tray: Tray, at: Size) -> Text { "envelope {at + 1} ({tray.scans[at].label()})" }
 
 table reason(doubt: Doubt) -> Str {
   :no_match         => "the refeed doesn't match the end of the saved list"
