@@ -160,8 +160,31 @@ spec fn Change.is_within(self, size: Int) -> Bool {
   }
 }
 
+// `count` scans, of which the first `overlap` are rescans, make it too late to undo the last
+// correction.
+spec fn Tray.is_crossed_by(self, overlap: Int, count: Int) -> Bool {
+  start = @scans.size - overlap
+  @corrections.last() is some(:made(change)) and match change {
+    :keyed(number, _, _) | :inserted(number, _) => covers(start, count, number)
+    :removed(number, _) | :pulled(number, _) => covers(@scans.size, count - overlap, number)
+      or (covers(start, count, number - 1) and covers(start, count, number))
+  }
+}
+
+spec fn covers(start: Int, count: Int, number: Int) -> Bool { start < number <= start + count }
+
 // This is what the event makes of `was`.
 pub spec fn Tray.follows(self, was: Tray, event: Event) -> Bool {
+  @has_changed(was, event)
+    and @is_scanned_since == match event {
+      :counted(_) => was.is_scanned_since or was.is_crossed_by(0, 1)
+      :aligned(overlap, fed) => was.is_scanned_since or was.is_crossed_by(overlap, fed.size)
+      :held(_) | :closed(_) => was.is_scanned_since
+      :restarted | :corrected(_) => false
+    }
+}
+
+spec fn Tray.has_changed(self, was: Tray, event: Event) -> Bool {
   has_right_list = match event {
     :counted(scan) => @scans == was.scans + [scan]
     :aligned(overlap, fed) => is_spliced(was.scans, fed, overlap, @scans)
@@ -205,7 +228,22 @@ pub fn Tray.apply(edit self, event: Event) {
   claim if succeeds { @follows(old self, event) } else { identical(self, old self) }
 
   if @is_closed() { fail Refusal.already_closed }
-  saved = @scans.size
+  is_scanned_since = match event {
+    :counted(_) => @is_scanned_since or @crosses_correction(overlap: 0, count: 1)
+    :aligned(overlap, fed) => @is_scanned_since or @crosses_correction(overlap, fed.size)
+    :held(_) | :closed(_) => @is_scanned_since
+    :restarted | :corrected(_) => false
+  }
+
+  @change(event)
+  @is_scanned_since = is_scanned_since
+}
+
+fn Tray.change(edit self, event: Event) {
+  proved require @hand_count is none
+  claim succeeds == (old self).accepts(event)
+  claim if succeeds { @has_changed(old self, event) } else { identical(self, old self) }
+
   match event {
     :counted(scan) => @count(scan)
     :held(scan) => @see(scan)
@@ -218,26 +256,20 @@ pub fn Tray.apply(edit self, event: Event) {
     :corrected(:pull(number)) => @pull(number)
     :corrected(:undo) => @undo()
   }
-
-  match event {
-    :counted(_) => @note_pass(saved, overlap: 0)
-    :aligned(overlap, _) => @note_pass(saved, overlap)
-    :restarted | :corrected(_) => @is_scanned_since = false
-    :held(_) | :closed(_) => {}
-  }
 }
 
-// The scanner has passed over the last `overlap` of the `saved` envelopes, and all after those.
-fn Tray.note_pass(edit self, saved: Size, overlap: Size) {
-  some(:made(change)) = @corrections.last() else return
-  first = saved - overlap + 1
-  rests_on_change = match change {
+// These `count` scans begin with the list's last `overlap` envelopes.
+fn Tray.crosses_correction(self, overlap: Size, count: Size) -> Bool {
+  some(:made(change)) = @corrections.last() else return false
+  first = @scans.size - overlap + 1
+  match change {
     :keyed(number, _, _) | :inserted(number, _) => first <= number
-    :removed(number, _) | :pulled(number, _) =>
-      number <= @scans.size and (saved < number or first < number)
+    :removed(number, _) | :pulled(number, _) => if number > @scans.size {
+      count > overlap
+    } else {
+      first < number
+    }
   }
-
-  if rests_on_change { @is_scanned_since = true }
 }
 
 // Returns none if the event is refused. It's for claims, which can't call `apply`.
