@@ -155,6 +155,9 @@ were seen but aren't on the list, and the duplicates, in that order.
   and `scan` says what to do next.
 - A pulled envelope that's put back by a scan or `insert` looks like a twin, so it's flagged. Use
   `undo`, if the pull was the tray's last correction.
+- Two pairs of true duplicates that are equally far apart can fool `undo`. Save `X Y Z A B A B`,
+  `remove 4 5` by mistake, and refeed `A B A B`. That lines up beyond the gap, so an `undo` is
+  taken, and lists 9 envelopes for 7. They're flagged, and won't close against a true hand count.
 - Nothing can tell that `remove` or `key` was used on a real twin, which clears its flag in that
   tray. The receipt still shows the correction.
 - Once a journal has a correction, a build from before these commands reports it as damaged. So
@@ -216,14 +219,19 @@ correctly or not at all, and any correction leaves the list right.
 **Corrections.**
 
 - An open tray takes a `key`, `insert`, `remove` or `pull` exactly when its numbers fit the list,
-  and it doesn't key what's already there. It takes an `undo` exactly when its record ends with one
-  of those four. A correction that's refused changes nothing.
+  and it doesn't key what's already there. It takes a new `undo` exactly when its record ends with
+  one of those four, and that hasn't been scanned since, under the rule in "Correcting a tray". A
+  correction that's refused changes nothing.
 - A correction makes just the change that was asked for. The other envelopes keep their barcodes and
   their order.
 - Undoing a correction straight away leaves the list, and each barcode's copies and pulled copies,
   exactly as they were before it.
-- A later `undo` keeps the envelopes that were added since, in order. But it goes by number, so a
-  scan that was lined up with the inserted or keyed envelope is undone with it.
+- A later `undo` keeps the envelopes that were added since, in order.
+- Suppose that the list was right before a slip, and the real envelopes are then fed properly. After
+  each scan that's counted or lined up, an `undo` is either refused, or leaves the start of the real
+  tray, with each envelope once and every barcode that those scans read. The exception is again two
+  pairs of true duplicates that are equally far apart. This is proved a scan at a time, and whole
+  runs of them are only tested.
 - Each correction adds one entry to its tray's record, with the number and the old and new barcodes.
   An undo's entry repeats the one that it takes back. A restart adds one too, and nothing else
   changes the record. A receipt has every entry's lines, oldest first.
@@ -250,10 +258,12 @@ correctly or not at all, and any correction leaves the list right.
   all its places, the lines for each correction, and that a receipt has no extra lines. So are the
   exit codes, and the wiring of the other commands.
 - That `scan` prints the advice that it worked out, and that after `UNSURE` it asks for a longer
-  overlap than any that fitted.
-- That the advice stays near the end of the list, and that a restart is advised only when no
-  envelope with a barcode of its own, and beyond the last doubt, is sure to work. The first has
-  examples, and the second is tried on every list of up to five envelopes over three barcodes.
+  overlap than any that fitted, or else for the one that a `JAM` would.
+- That the advice stays near the end of the list, and that a restart alone is advised only when no
+  envelope with a barcode of its own is sure to work. The first has examples, and the second is
+  tried on drawn refeeds, and on every list of up to five envelopes over three barcodes.
+- That every command warns of an unfinished end of the journal, and never of a sound one.
+- That runs get their turns on a slow disk, even if a waiting run is killed or suspended.
 - That a journal line reads back as it was written, that each run catches up with the others' lines,
   and that the locks keep other runs out.
 - That synced scans survive, with simulated kills, power cuts, disk failures and concurrent runs.
@@ -262,9 +272,10 @@ correctly or not at all, and any correction leaves the list right.
 
 One test runs three recorders through drawn jams, kills, restarts and waiting scans, and compares
 their scan lines and receipts with a model that knows the real envelopes. Another compares drawn
-corrections, and undos before and after more scans, with that model. The scripts in test/ use a
-pseudo-terminal, named pipes, real signals, a removed lock, four scanners at once and a million
-envelopes. No real scanner has been tried.
+corrections, and undos before and after more scans, with that model. A third compares undos of drawn
+slips with the real tray. The scripts in test/ use a pseudo-terminal, named pipes, real signals, a
+removed lock, four scanners at once, syncs slowed by `strace` and a million envelopes. No real
+scanner or slow disk has been tried.
 
 ## What's checked as it runs
 

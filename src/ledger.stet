@@ -354,9 +354,11 @@ pub fn Draft.tray(self) -> read Tray { @ledger.tray(@name) }
 pub fn Draft.record(edit self, take event: Event) {
   claim identical(@start, old @start) and @name == old @name
   claim @events == if succeeds { old @events + [old event] } else { old @events }
-  claim succeeds
-    == ((old self).tray().accepts(old event)
-      and not (old event is :corrected(:undo) and (old self).tray().is_scanned_since))
+  claim if old event is :corrected(:undo) {
+    succeeds == (old self).tray().can_undo()
+  } else {
+    succeeds == (old self).tray().accepts(old event)
+  }
 
   // The tray itself would take it, since older builds saved such undos, and those stand.
   if event is :corrected(:undo) and @tray().is_scanned_since and not @tray().is_closed() {

@@ -137,20 +137,24 @@ spec fn Tray.is_corrected(self, was: Tray, correction: Correction) -> Bool {
       :pull(number) => @scans == list[..number - 1] + list[number..]
         and entry == :made(:pulled(number, list[number - 1]))
       :undo => was.corrections.last() is some(:made(change))
-        and is_taken_back(list, change, @scans)
+        and @scans == was.undone_list()
         and entry == :undid(change)
     }
 }
 
-// `now` is `was` with just this change reversed.
-spec fn is_taken_back(was: [Scan], change: Change, now: [Scan]) -> Bool {
-  change.is_within(was.size) and match change {
-    :keyed(number, scan, _) => now == was[..number - 1] + [scan] + was[number..]
-    :inserted(number, _) => now == was[..number - 1] + was[number..]
-    :removed(first, scans) => now == was[..first - 1] + scans + was[first - 1..]
-    :pulled(number, scan) => now == was[..number - 1] + [scan] + was[number - 1..]
+// The list with just its last correction reversed, if the record ends with one.
+pub spec fn Tray.undone_list(self) -> [Scan] {
+  some(:made(change)) = @corrections.last() else return @scans
+  if not change.is_within(@scans.size) { return @scans }
+  match change {
+    :keyed(number, scan, _) => @scans[..number - 1] + [scan] + @scans[number..]
+    :inserted(number, _) => @scans[..number - 1] + @scans[number..]
+    :removed(first, scans) => @scans[..first - 1] + scans + @scans[first - 1..]
+    :pulled(number, scan) => @scans[..number - 1] + [scan] + @scans[number - 1..]
   }
 }
+
+pub spec fn Tray.can_undo(self) -> Bool { @accepts(:corrected(:undo)) and not @is_scanned_since }
 
 // A list of this size has the envelope that the change left, or the gap.
 spec fn Change.is_within(self, size: Int) -> Bool {
@@ -162,7 +166,7 @@ spec fn Change.is_within(self, size: Int) -> Bool {
 
 // `count` scans, of which the first `overlap` are rescans, make it too late to undo the last
 // correction.
-spec fn Tray.is_crossed_by(self, overlap: Int, count: Int) -> Bool {
+pub spec fn Tray.is_crossed_by(self, overlap: Int, count: Int) -> Bool {
   start = @scans.size - overlap
   @corrections.last() is some(:made(change)) and match change {
     :keyed(number, _, _) | :inserted(number, _) => covers(start, count, number)

@@ -1,0 +1,85 @@
+// Why an undo that's still allowed does no harm, however the tray has been fed since its
+// correction. Nothing here runs. `real` is what's printed on the tray's envelopes.
+import ./overlap_rules {
+  can_mimic_rescan, has_two_matches, is_certain, is_match, is_pass, true_without_mimics,
+}
+import ./scans { Barcode, Scan }
+import ./trays { Tray }
+
+// An undo would be taken, and would leave the start of the real tray, with each envelope once.
+spec fn undoes_to_real(tray: Tray, real: [Barcode]) -> Bool {
+  tray.can_undo() and is_pass(tray.undone_list(), real, 0)
+}
+
+// `now` is `was` with a pass from index `start`. It has each of their envelopes once, with its
+// barcode if either read it.
+spec fn is_merged(was: [Scan], pass: [Scan], start: Int, now: [Scan]) -> Bool {
+  now.size == max(was.size, start + pass.size)
+    and every at in 0..was.size {
+      if was[at] is :code(_) { now[at] == was[at] }
+    }
+    and every i in 0..pass.size {
+      if pass[i] is :code(_) { now[start + i] == pass[i] }
+    }
+}
+
+// With the scanner about to read the real tray's index `next`, counting is in step with the list
+// that an undo would leave, or else it's about to prevent that undo.
+spec fn is_in_step(tray: Tray, next: Int) -> Bool {
+  next == tray.undone_list().size or tray.is_crossed_by(0, 1)
+}
+
+pub proof fn after_refeed(
+  real: [Barcode],
+  was: Tray,
+  start: Size,
+  fed: List<Scan>,
+  overlap: Size,
+  now: Tray,
+) {
+  require is_pass(was.undone_list(), real, 0), is_pass(fed, real, start), not can_mimic_rescan(real)
+  require is_certain(was.scans, fed, overlap), now.follows(was, :aligned(overlap, fed))
+  require now.can_undo()
+  claim undoes_to_real(now, real) and is_in_step(now, start + fed.size)
+  claim is_merged(was.undone_list(), fed, start, now.undone_list())
+
+  spec before = was.undone_list()
+  spec after = now.undone_list()
+  spec size = was.scans.size
+  if was.is_crossed_by(0, 1) {
+    // The gap is at the list's end, and the refeed stopped there.
+    prove fed.size == overlap and size <= before.size and before[..size] == was.scans
+    prove after == now.scans + before[size..]
+    prove is_pass(was.scans, real, 0)
+    true_without_mimics(real, was.scans, fed, start, overlap)
+    prove start == size - overlap
+  } else {
+    // The refeed began after the correction, where an undo changes nothing.
+    prove overlap <= before.size and before[before.size - overlap..] == was.scans[size - overlap..]
+    prove after == before[..before.size - overlap] + now.scans[size - overlap..]
+    prove every i in 0..overlap {
+      if is_match(was.scans, fed, overlap, i) { is_match(before, fed, overlap, i) }
+    }
+
+    two_matches_are_true(real, before, fed, start, overlap)
+  }
+}
+
+proof fn two_matches_are_true(
+  real: [Barcode],
+  list: [Scan],
+  fed: [Scan],
+  start: Int,
+  overlap: Int,
+) {
+  require is_pass(list, real, 0), is_pass(fed, real, start), not can_mimic_rescan(real)
+  require has_two_matches(list, fed, overlap)
+  claim start == list.size - overlap
+}
+
+pub proof fn after_count(real: [Barcode], was: Tray, next: Size, scan: Scan, now: Tray) {
+  require is_pass(was.undone_list(), real, 0), is_pass([scan], real, next), is_in_step(was, next)
+  require now.follows(was, :counted(scan)), now.can_undo()
+  claim undoes_to_real(now, real) and is_in_step(now, next + 1)
+  claim now.undone_list() == was.undone_list() + [scan]
+}
