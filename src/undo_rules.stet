@@ -49,17 +49,11 @@ pub proof fn after_refeed(
   if was.is_crossed_by(0, 1) {
     // The gap is at the list's end, and the refeed stopped there.
     prove fed.size == overlap and size <= before.size and before[..size] == was.scans
-    prove after == now.scans + before[size..]
-    prove is_pass(was.scans, real, 0)
     true_without_mimics(real, was.scans, fed, start, overlap)
-    prove start == size - overlap
   } else {
     // The refeed began after the correction, where an undo changes nothing.
     prove overlap <= before.size and before[before.size - overlap..] == was.scans[size - overlap..]
     prove after == before[..before.size - overlap] + now.scans[size - overlap..]
-    prove every i in 0..overlap {
-      if is_match(was.scans, fed, overlap, i) { is_match(before, fed, overlap, i) }
-    }
 
     two_matches_are_true(real, before, fed, start, overlap)
   }
