@@ -125,5 +125,6 @@ pub fn advised_refeed_lines_up(
     }
 
     _ = handle(:envelope(scan), edit mode, edit draft)
+    prove if at + 1 < pass.size { mode is :aligning(_) } else { mode is :counting }
   }
 }
