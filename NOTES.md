@@ -1,9 +1,9 @@
 # Notes
 
 ## Open questions
-- **Should `undo` also refuse when twins have lined a refeed up in the wrong place?** Save `X Y Z A
-  B A B`, `remove 4 5` by mistake, and refeed `A B A B`. That lines up beyond the gap, so by
-  position nothing prevents an `undo`, which lists 9 for 7. The records are just those of a real
+- **Should `undo` also refuse when twins have lined a refeed up in the wrong place?** Save
+  `X Y Z A B A B`, `remove 4 5` by mistake, and refeed `A B A B`. That lines up beyond the gap, so
+  by position nothing prevents an `undo`, which lists 9 for 7. The records are just those of a real
   tray of 9, and the ticket has every other undo work as before, so it's taken. It needs two pairs
   of true duplicates that are equally far apart, which rule 1 already can't cover. The flags and the
   hand count show it.

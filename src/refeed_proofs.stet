@@ -126,5 +126,11 @@ pub fn advised_refeed_lines_up(
 
     _ = handle(:envelope(scan), edit mode, edit draft)
     prove if at + 1 < pass.size { mode is :aligning(_) } else { mode is :counting }
+    prove if mode is :aligning(refeed) { refeed.fed == pass[..at] + [scan] }
+    prove if at + 1 == pass.size {
+      draft.tray().scans.size == saved.size
+        and (every i in 0..start { draft.tray().scans[i] == saved[i] })
+        and every i in 0..pass.size { draft.tray().scans[start + i] == pass[i] }
+    }
   }
 }
