@@ -2,7 +2,6 @@
 // flock, and each reads what the others have added before it decides anything.
 import crc
 import io
-import system
 import ./ledger { Draft, Ledger, TrayName }
 import ./records { Position, Record }
 import ./waiting_room
@@ -51,8 +50,9 @@ pub fn Journal.open(folder: Path) -> Journal {
 
 // A crash leaves an unfinished end, but so does damage that has wiped out any number of lines.
 fn warn_of_end(action: Str, bytes: Int) {
-  count = system.unquoted_line(bytes.with_noun("byte", "bytes"))
-  Log.line("intake: {action} an unfinished end of the journal ({count}), so records may be missing")
+  Log.line(
+    "intake: {action} an unfinished end of the journal ({bytes} bytes), so records may be missing"
+  )
 }
 
 // Lets `decide` add events to an up-to-date ledger, and returns once they're on the disk. After a

@@ -488,8 +488,7 @@ test "a missing or damaged journal, or a bad name, stops the command" with scena
 }
 
 fn warning(action: Str, bytes: Int) -> Text {
-  count = bytes.with_noun("byte", "bytes")
-  "intake: {action} an unfinished end of the journal ({count}), so records may be missing\n"
+  "intake: {action} an unfinished end of the journal ({bytes} bytes), so records may be missing\n"
 }
 
 // Saves three trays and closes one, and returns the journal.
@@ -552,7 +551,7 @@ test "every command warns of just the bytes that it passes over, and otherwise a
       expected = run_command(command)
       expect not expected.stderr.contains("records may be missing")
 
-      damaged = kept + List.filled(rng.below(2) * rng.below(600), u8(0))
+      damaged = kept + List.filled(rng.below(2) * rng.below(2000), u8(0))
       write_file("d/journal", damaged)
       shown = run_command(command)
       lost = damaged.size - sound.size
