@@ -362,6 +362,13 @@ test "half a line that was left waiting spoils the JAM, and nothing is counted" 
   })
 }
 
+test "half a line spoils a JAM in mid-tray too, and is then counted" with scenarios {
+  with_intake(() => {
+    expect feed_from_port("T1", "JAM A B C DJAM B C D1").exit_code == 0
+    expect run_command("list d T1").stdout == "1 A\n2 B\n3 C\n4 DJAM\n5 B\n6 C\n7 D1\n"
+  })
+}
+
 test "scans behind a JAM that was left waiting are counted once, if a new JAM is sent"
     with scenarios {
   with_intake(() => {
@@ -482,8 +489,9 @@ test "a missing or damaged journal, or a bad name, stops the command" with scena
 
     expect run_command("scan d ../T1").exit_code == 2
     write_file("d/journal", "intake journal 1\nnonsense\n")
-    expect feed("T1", "A")
-      == CommandResult { exit_code: 2, stderr: "intake: the journal is damaged at line 2\n" }
+    damaged = CommandResult { exit_code: 2, stderr: "intake: the journal is damaged at line 2\n" }
+    expect feed("T1", "A") == damaged
+    expect run_command("status d") == damaged
   })
 }
 
@@ -637,6 +645,110 @@ test "a tray that can't be lined up is restarted, and what it saw is still flagg
       DUPLICATE A: tray T1 (seen but not on its list), tray T2 envelope 1
 
       """
+  })
+}
+
+test "three trays go through garbled lines, a restart, twins and an unfinished refeed"
+    with scenarios {
+  with_intake(() => {
+    garbled = "A\r\n B \r\n\r\nnoread\rA\n\u{2}C\u{3}\nD"
+    expect run_command("scan d T1", input: garbled) == CommandResult {
+      exit_code: 1,
+      stdout: """
+        tray T1 is empty: feed it from its first envelope
+        counted 1 A
+        counted 2 B
+        counted 3 ?
+        counted 4 A DUPLICATE: 2 times in this tray
+        counted 5 ?
+        not counted: the last scan was cut short
+        tray T1 is open: 5 envelopes, 3 readable and 2 unreadable
+
+        """,
+    }
+
+    expect run_command("restart d T1")
+      == CommandResult { stdout: "tray T1 is empty: feed it from its first envelope\n" }
+    expect feed("T2", "X P Q P Q JAM P Q P Q B jam X P Q P Q B") == CommandResult {
+      stdout: """
+        tray T2 is empty: feed it from its first envelope
+        counted 1 X
+        counted 2 P
+        counted 3 Q
+        counted 4 P DUPLICATE: 2 times in this tray
+        counted 5 Q DUPLICATE: 2 times in this tray
+        tray T2 has 5 envelopes saved: back up to envelope 1 (X) or earlier, and feed again
+        held P DUPLICATE: 2 times in this tray
+        held Q DUPLICATE: 2 times in this tray
+        held P DUPLICATE: 2 times in this tray
+        held Q DUPLICATE: 2 times in this tray
+        UNSURE: the refeed fits in more than one place
+        not counting: back up to envelope 1 (X) or earlier, send JAM, and feed again
+        held B DUPLICATE: seen in tray T1
+        tray T2 has 5 envelopes saved: back up to envelope 1 (X) or earlier, and feed again
+        held X
+        held P DUPLICATE: 2 times in this tray
+        held Q DUPLICATE: 2 times in this tray
+        held P DUPLICATE: 2 times in this tray
+        lined up: the refeed began at envelope 1
+        rescan 1 X
+        rescan 2 P DUPLICATE: 2 times in this tray
+        rescan 3 Q DUPLICATE: 2 times in this tray
+        rescan 4 P DUPLICATE: 2 times in this tray
+        rescan 5 Q DUPLICATE: 2 times in this tray
+        counted 6 B DUPLICATE: seen in tray T1
+        tray T2 is open: 6 envelopes, 6 readable and 0 unreadable
+
+        """,
+    }
+
+    expect feed("T3", "? E F G H JAM Z E F G") == CommandResult {
+      exit_code: 1,
+      stdout: """
+        tray T3 is empty: feed it from its first envelope
+        counted 1 ?
+        counted 2 E
+        counted 3 F
+        counted 4 G
+        counted 5 H
+        tray T3 has 5 envelopes saved: back up to envelope 3 (F) or earlier, and feed again
+        held Z
+        held E
+        held F
+        held G
+        UNSURE: the refeed ended before it could be lined up
+        not counted: back up to exactly envelope 3 (F), and feed again
+        if that keeps failing, use `intake restart` and feed the whole tray
+        tray T3 is open: 5 envelopes, 4 readable and 1 unreadable
+
+        """,
+    }
+
+    expect run_command("duplicates d") == CommandResult {
+      stdout: """
+        DUPLICATE B: tray T1 (seen but not on its list), tray T2 envelope 6
+        DUPLICATE P: tray T2 envelope 2, tray T2 envelope 4
+        DUPLICATE Q: tray T2 envelope 3, tray T2 envelope 5
+
+        """,
+    }
+
+    expect_refusal(
+      "close d T3 6",
+      "tray T3 stays open: 4 readable and 1 unreadable make 5, but the hand count is 6",
+    )
+
+    expect run_command("corrections d T1") == CommandResult { stdout: "correction: restarted\n" }
+  })
+}
+
+test "a tray is created by its first envelope, and not by a scan that reads none" with scenarios {
+  with_intake(() => {
+    _ = run_command("scan d T1", input: each("", "JAM\n", "A"))
+    expect run_command("status d") == CommandResult {}
+    _ = feed_from_port("T1", "?")
+    expect run_command("status d")
+      == CommandResult { stdout: "tray T1 is open: 0 envelopes, 0 readable and 0 unreadable\n" }
   })
 }
 
