@@ -29,6 +29,23 @@ fn feed_from_terminal(tray: Str, words: Str) -> CommandResult {
   run_command("scan d {tray}", input: lines_of(words), has_terminal: true)
 }
 
+// The command has to be turned down for this reason, and leave the journal as it was.
+fn expect_refusal(command: Str, reason: Str) {
+  saved = read_file("d/journal")
+  expect run_command(command) == CommandResult { exit_code: 1, stderr: "intake: {reason}\n" }
+  expect read_file("d/journal") == saved
+}
+
+// Runs the test once with each kind of correction to T1.
+fn each_correction() -> Text {
+  each("key d T1 1 K", "insert d T1 1 K", "remove d T1 1 2", "pull d T1 1", "undo d T1")
+}
+
+// There are few barcodes, so that most have twins.
+fn drawn_word(edit rng: random.Rng) -> Text {
+  if rng.below(6) == 0 { "?" } else { "E{rng.below(9)}" }
+}
+
 test "a refed stack is counted once" with scenarios {
   with_intake(() => {
     expect feed("T1", "A B ? D") == CommandResult {
@@ -589,10 +606,10 @@ test "a tray closes only at its hand count, and then stays as it is" with scenar
   with_intake(() => {
     _ = feed("T1", "A ? C")
     for count in [2, 4] {
-      expect run_command("close d T1 {count}") == CommandResult {
-        exit_code: 1,
-        stderr: "intake: tray T1 stays open: 2 readable and 1 unreadable make 3, but the hand count is {count}\n",
-      }
+      expect_refusal(
+        "close d T1 {count}",
+        "tray T1 stays open: 2 readable and 1 unreadable make 3, but the hand count is {count}",
+      )
     }
 
     receipt = CommandResult {
@@ -602,8 +619,7 @@ test "a tray closes only at its hand count, and then stays as it is" with scenar
     expect run_command("close d T1 3") == receipt
     expect run_command("close d T1 3") == receipt
     for command in ["close d T1 4", "restart d T1", "scan d T1"] {
-      expect run_command(command)
-        == CommandResult { exit_code: 1, stderr: "intake: that tray is already closed\n" }
+      expect_refusal(command, "that tray is already closed")
     }
 
     expect run_command("list d T1") == CommandResult { stdout: "1 A\n2 ?\n3 C\n" }
@@ -755,8 +771,7 @@ test "a tray is created by its first envelope, and not by a scan that reads none
 test "only scan starts a tray" with scenarios {
   with_intake(() => {
     for command in ["close d T1 0", "restart d T1", "list d T1", "corrections d T1"] {
-      expect run_command(command)
-        == CommandResult { exit_code: 1, stderr: "intake: nothing has been scanned in that tray\n" }
+      expect_refusal(command, "nothing has been scanned in that tray")
     }
 
     expect run_command("close d T1 -1").exit_code == 2
@@ -1171,16 +1186,6 @@ test "older records' corrections can be too late to undo, but their undos stand"
   })
 }
 
-fn expect_refusal(command: Str, reason: Str) {
-  saved = read_file("d/journal")
-  expect run_command(command) == CommandResult { exit_code: 1, stderr: "intake: {reason}\n" }
-  expect read_file("d/journal") == saved
-}
-
-fn each_correction() -> Text {
-  each("key d T1 1 K", "insert d T1 1 K", "remove d T1 1 2", "pull d T1 1", "undo d T1")
-}
-
 test "a tray that's unknown, being scanned or closed isn't corrected" with scenarios {
   command = each_correction()
   with_intake(() => {
@@ -1392,10 +1397,7 @@ test "a tray that's being scanned is kept from other commands until its recorder
     scanner.type_text("A\nB\n")
     expect becomes_true(1s, () => scanner.stdout().contains("counted 2 B"))
     for command in ["scan d T1", "close d T1 2", "restart d T1"] {
-      expect run_command(command) == CommandResult {
-        exit_code: 1,
-        stderr: "intake: that tray is in use, so stop its scan first\n",
-      }
+      expect_refusal(command, "that tray is in use, so stop its scan first")
     }
 
     expect run_command("list d T1").stdout == "1 A\n2 B\n"
@@ -1672,10 +1674,6 @@ test "drawn corrections print and leave what a plain model does" (seed: u32) wit
       expect receipt.lines().sorted().join("\n") == center.receipt(tray).join("\n")
     }
   })
-}
-
-fn drawn_word(edit rng: random.Rng) -> Text {
-  if rng.below(6) == 0 { "?" } else { "E{rng.below(9)}" }
 }
 
 // Feeds the list again, just as it was read, and up to two new envelopes. It begins at the first
