@@ -29,6 +29,21 @@ fn feed_from_terminal(tray: Str, words: Str) -> CommandResult {
   run_command("scan d {tray}", input: lines_of(words), has_terminal: true)
 }
 
+// Sends these lines to a running scan, which then has to print `until`.
+fn send(scanner: HostProcess, words: Str, until: Str) {
+  earlier = scanner.stdout().size
+  scanner.type_text(lines_of(words))
+  expect becomes_true(1s, () => scanner.stdout()[earlier..].contains(until))
+}
+
+// Returns a scan that has counted these envelopes in an empty tray, and is waiting for more.
+fn start_scan(tray: Str, words: Str) -> HostProcess {
+  fed = words.words().list()
+  scanner = start_command("scan d {tray}")
+  send(scanner, words, until: "counted {fed.size} {fed[fed.size - 1]}\n")
+  scanner
+}
+
 // The command has to be turned down for this reason, and leave the journal as it was.
 fn expect_refusal(command: Str, reason: Str) {
   saved = read_file("d/journal")
@@ -592,12 +607,9 @@ test "every command warns of just the bytes that it passes over, and otherwise a
 
 test "a running scan warns of an unfinished end that another run left" with scenarios {
   with_intake(() => {
-    scanner = start_command("scan d T1")
-    scanner.type_text("A\n")
-    expect becomes_true(1s, () => scanner.stdout().contains("counted 1 A"))
+    scanner = start_scan("T1", "A")
     write_file("d/journal", "{read_file("d/journal") else panic("it was set up")}1")
-    scanner.type_text("B\n")
-    expect becomes_true(1s, () => scanner.stdout().contains("counted 2 B"))
+    send(scanner, "B", until: "counted 2 B\n")
     expect scanner.stderr() == warning("dropped", 1)
   })
 }
@@ -1190,9 +1202,7 @@ test "a tray that's unknown, being scanned or closed isn't corrected" with scena
   command = each_correction()
   with_intake(() => {
     expect_refusal(command, "nothing has been scanned in that tray")
-    scanner = start_command("scan d T1")
-    scanner.type_text("A\nB\n")
-    expect becomes_true(1s, () => scanner.stdout().contains("counted 2 B"))
+    scanner = start_scan("T1", "A B")
     expect_refusal(command, "that tray is in use, so stop its scan first")
     expect run_command("corrections d T1") == CommandResult {}
     scanner.close_input()
@@ -1339,8 +1349,7 @@ test "the corrections can be read while their tray is being scanned" with scenar
     expect run_command("remove d T1 1 1").exit_code == 0
     scanner = start_command("scan d T1")
     for at, word in ["A", "B"] {
-      scanner.type_text("{word}\n")
-      expect becomes_true(1s, () => scanner.stdout().contains("counted {at + 1} {word}\n"))
+      send(scanner, word, until: "counted {at + 1} {word}\n")
       expect run_command("corrections d T1")
         == CommandResult { stdout: "correction: removed 1 A\n" }
     }
@@ -1393,9 +1402,7 @@ test "two scanners at once can't both miss a duplicate" with scenarios {
 test "a tray that's being scanned is kept from other commands until its recorder dies"
     with scenarios {
   with_intake(() => {
-    scanner = start_command("scan d T1")
-    scanner.type_text("A\nB\n")
-    expect becomes_true(1s, () => scanner.stdout().contains("counted 2 B"))
+    scanner = start_scan("T1", "A B")
     for command in ["scan d T1", "close d T1 2", "restart d T1"] {
       expect_refusal(command, "that tray is in use, so stop its scan first")
     }
@@ -1511,9 +1518,7 @@ test "every run that waits long for a suspended writer says so" with scenarios {
 
 test "a signal ends the scan with its tally" with scenarios {
   with_intake(() => {
-    scanner = start_command("scan d T1")
-    scanner.type_text("A\n")
-    expect becomes_true(1s, () => scanner.stdout().contains("counted 1 A"))
+    scanner = start_scan("T1", "A")
     scanner.signal(:int)
     expect scanner.wait_for_exit(1s) == 130
     expect scanner.stdout().ends_with("tray T1 is open: 1 envelope, 1 readable and 0 unreadable\n")
@@ -1522,6 +1527,15 @@ test "a signal ends the scan with its tally" with scenarios {
 
 fn is_about_a_scan(line: Str) -> Bool {
   ["held ", "lined up", "rescan ", "counted "].any(word => line.starts_with(word))
+}
+
+// Compares what was shown with the model's lines for a pass that really began at index `start`.
+// Returns how many of its scans were held.
+fn expect_pass(shown: Str, tray: Int, start: Int, words: [Text], edit center: Center) -> Int {
+  lines = shown.lines().filter(is_about_a_scan)
+  held = lines.count(line => line.starts_with("held "))
+  expect lines.join("\n") == center.pass(tray, start, words, held).join("\n")
+  held
 }
 
 // T0's recorder reads a pipe. The others read terminals, where any tray's scans may be waiting.
@@ -1533,8 +1547,7 @@ fn start_recorder(tray: Int, edit center: Center, edit rng: random.Rng) -> HostP
     if rng.below(5) == 0 { "?" } else { printed_on(rng.below(3), rng.below(30)) }
   })
 
-  scanner.type_text(lines_of("{waiting.join(" ")} JAM"))
-  expect becomes_true(1s, () => scanner.stdout().contains("\ntray "))
+  send(scanner, "{waiting.join(" ")} JAM", until: "\ntray ")
   lines = scanner.stdout().lines()
   expect lines[1] == "send JAM before you feed, in case older scans are still waiting"
   expect lines[2..].join("\n") == (center.hold(tray, waiting) + [lines[0]]).join("\n")
@@ -1571,13 +1584,8 @@ test "three recorders that keep jamming show what's really in their trays" (seed
 
       expect becomes_true(1s, () => not scanner.stdout().is_empty())
       earlier = scanner.stdout().size
-      scanner.type_text("{words.join("\n")}\nJAM\n")
-      expect becomes_true(1s, () => scanner.stdout()[earlier..].contains("\ntray "))
-
-      shown = scanner.stdout()
-      lines = shown[earlier..].lines().filter(is_about_a_scan)
-      held = lines.count(line => line.starts_with("held "))
-      expect lines.join("\n") == center.pass(tray, start, words, held).join("\n")
+      send(scanner, "{words.join(" ")} JAM", until: "\ntray ")
+      held = expect_pass(scanner.stdout()[earlier..], tray, start, words, edit center)
       if saved > 0 and held < words.size { lined_up += 1 }
     }
 
@@ -1683,9 +1691,7 @@ fn feed_more(tray: Int, edit center: Center, edit rng: random.Rng) {
   start = list[..rng.below(list.size + 1)].find_last_where(word => word != "?") else 0
   words = list[start..] + List.filled_by(rng.below(3), _ => drawn_word(edit rng))
   shown = feed("T{tray}", words.join(" ")).stdout
-  lines = shown.lines().filter(is_about_a_scan)
-  held = lines.count(line => line.starts_with("held "))
-  expect lines.join("\n") == center.pass(tray, start, words, held).join("\n")
+  _ = expect_pass(shown, tray, start, words, edit center)
 }
 
 fn correct_at_random(tray: Int, edit center: Center, edit rng: random.Rng) {
