@@ -553,18 +553,13 @@ test "trays don't vanish without a word if the journal's end is zeroed" with sce
   })
 }
 
+// T1 is A B C, and is closed.
+const closed_tray: [u8] = embed "scenes/journals/closed_tray.txt"
+
 test "the trays before a zeroed end are still shown" with scenarios {
   with_intake(() => {
-    write_file(
-      "d/journal",
-      """
-        intake journal 1
-        a31a9c88 \{"at":"2027-01-08T00:14:54.625781Z","tray":"T1","events":[\{"counted":\{"code":"A"}},\{"counted":\{"code":"B"}},\{"counted":\{"code":"C"}}]}
-        6222b3b2 \{"at":"2027-01-08T00:14:54.627393Z","tray":"T1","events":[\{"closed":3}]}
-        31877a60 \{"at":"2027{"\u{0}".repeat(200)}
-        """,
-    )
-
+    unfinished = `31877a60 {"at":"2027` + "\u{0}".repeat(200)
+    write_file("d/journal", concat([closed_tray, unfinished]))
     expect run_command("status d") == CommandResult {
       stdout: "tray T1 is closed: 3 envelopes, 3 readable and 0 unreadable\n",
       stderr: warning("ignored", 220),
@@ -882,21 +877,13 @@ test "a pulled envelope stays a copy, even after a restart" with scenarios {
   })
 }
 
+// This is from a build that had no corrections. T0 is Z A, and is closed. T1 saw X before a
+// restart, and is now B ? C E F G F G.
+const before_corrections: [u8] = embed "scenes/journals/before_corrections.txt"
+
 test "a tray in older records is corrected in each way, resumed and closed" with scenarios {
   with_intake(() => {
-    write_file(
-      "d/journal",
-      """
-        intake journal 1
-        9c59f695 \{"at":"2027-01-07T22:18:49.682832Z","tray":"T0","events":[\{"counted":\{"code":"Z"}},\{"counted":\{"code":"A"}}]}
-        c67b3749 \{"at":"2027-01-07T22:18:49.684909Z","tray":"T0","events":[\{"closed":2}]}
-        c9371f83 \{"at":"2027-01-07T22:18:49.688246Z","tray":"T1","events":[\{"counted":\{"code":"X"}}]}
-        c94b99cb \{"at":"2027-01-07T22:18:49.690036Z","tray":"T1","events":["restarted"]}
-        f485e28b \{"at":"2027-01-07T22:18:49.691735Z","tray":"T1","events":[\{"counted":\{"code":"B"}},\{"counted":"unreadable"},\{"counted":\{"code":"C"}},\{"counted":\{"code":"E"}},\{"counted":\{"code":"F"}},\{"counted":\{"code":"G"}},\{"counted":\{"code":"F"}},\{"counted":\{"code":"G"}}]}
-
-        """,
-    )
-
+    write_file("d/journal", before_corrections)
     expect feed("T1", "E F G H") == CommandResult {
       exit_code: 1,
       stdout: """
@@ -983,24 +970,16 @@ test "a tray in older records is corrected in each way, resumed and closed" with
   })
 }
 
+// This is from a build that had no `undo`.
+// - T1 was A B ? D E F, and 2 and 3 were removed.
+// - T2 was P Q R S T, 2 was pulled, and R S T ? V was fed.
+// - T3 was K Q V, and K was inserted as 2.
+const before_undo: [u8] = embed "scenes/journals/before_undo.txt"
+
 test "each kind of correction is undone, even in older records and after more scans"
     with scenarios {
   with_intake(() => {
-    write_file(
-      "d/journal",
-      """
-        intake journal 1
-        61674a9d \{"at":"2027-01-07T23:01:04.922550Z","tray":"T1","events":[\{"counted":\{"code":"A"}},\{"counted":\{"code":"B"}},\{"counted":"unreadable"},\{"counted":\{"code":"D"}},\{"counted":\{"code":"E"}},\{"counted":\{"code":"F"}}]}
-        6552d75c \{"at":"2027-01-07T23:01:04.924436Z","tray":"T1","events":[\{"corrected":\{"remove":[2,3]}}]}
-        43d2b849 \{"at":"2027-01-07T23:01:04.926630Z","tray":"T2","events":[\{"counted":\{"code":"P"}},\{"counted":\{"code":"Q"}},\{"counted":\{"code":"R"}},\{"counted":\{"code":"S"}},\{"counted":\{"code":"T"}}]}
-        a93b2132 \{"at":"2027-01-07T23:01:04.928381Z","tray":"T2","events":[\{"corrected":\{"pull":2}}]}
-        a89ea30d \{"at":"2027-01-07T23:01:04.930470Z","tray":"T2","events":[\{"held":\{"code":"R"}},\{"held":\{"code":"S"}},\{"aligned":[3,[\{"code":"R"},\{"code":"S"},\{"code":"T"}]]},\{"counted":"unreadable"},\{"counted":\{"code":"V"}}]}
-        dd12e2e3 \{"at":"2027-01-07T23:01:04.932613Z","tray":"T3","events":[\{"counted":\{"code":"K"}},\{"counted":\{"code":"Q"}},\{"counted":\{"code":"V"}}]}
-        48ed43c7 \{"at":"2027-01-07T23:01:04.934381Z","tray":"T3","events":[\{"corrected":\{"insert":[2,\{"code":"K"}]}}]}
-
-        """,
-    )
-
+    write_file("d/journal", before_undo)
     expect run_command("undo d T1") == CommandResult {
       stdout: """
         undid removed 2 B
@@ -1148,32 +1127,17 @@ test "an undo that's too late stays refused until the record moves on" with scen
   })
 }
 
+// This is from a build that took an `undo` whatever had been scanned since.
+// - T1 was A B C D E, 4 and 5 were removed, and B C D E F was fed.
+// - T2 was G H I J ?, 4 was pulled, and H I J K was fed.
+// - T3 was L M N, ? was inserted as 4, and L M N L O was fed.
+// - T4 was P Q R S T, 4 and 5 were removed, and Q R was fed.
+// - T5 was U V W, X was inserted as 4, V W X Y was fed, and the insert was undone.
+const before_scanned_since: [u8] = embed "scenes/journals/before_scanned_since.txt"
+
 test "older records' corrections can be too late to undo, but their undos stand" with scenarios {
   with_intake(() => {
-    write_file(
-      "d/journal",
-      """
-        intake journal 1
-        1458aa00 \{"at":"2027-01-08T00:14:54.591846Z","tray":"T1","events":[\{"counted":\{"code":"A"}},\{"counted":\{"code":"B"}},\{"counted":\{"code":"C"}},\{"counted":\{"code":"D"}},\{"counted":\{"code":"E"}}]}
-        4b5effe4 \{"at":"2027-01-08T00:14:54.593559Z","tray":"T1","events":[\{"corrected":\{"remove":[4,5]}}]}
-        b22188e2 \{"at":"2027-01-08T00:14:54.595562Z","tray":"T1","events":[\{"held":\{"code":"B"}},\{"aligned":[2,[\{"code":"B"},\{"code":"C"}]]},\{"counted":\{"code":"D"}},\{"counted":\{"code":"E"}},\{"counted":\{"code":"F"}}]}
-        afe5fda4 \{"at":"2027-01-08T00:14:54.597857Z","tray":"T2","events":[\{"counted":\{"code":"G"}},\{"counted":\{"code":"H"}},\{"counted":\{"code":"I"}},\{"counted":\{"code":"J"}},\{"counted":"unreadable"}]}
-        cd5b4f58 \{"at":"2027-01-08T00:14:54.599727Z","tray":"T2","events":[\{"corrected":\{"pull":4}}]}
-        27b56b27 \{"at":"2027-01-08T00:14:54.602008Z","tray":"T2","events":[\{"held":\{"code":"H"}},\{"held":\{"code":"I"}},\{"aligned":[3,[\{"code":"H"},\{"code":"I"},\{"code":"J"}]]},\{"counted":\{"code":"K"}}]}
-        2662f514 \{"at":"2027-01-08T00:14:54.604340Z","tray":"T3","events":[\{"counted":\{"code":"L"}},\{"counted":\{"code":"M"}},\{"counted":\{"code":"N"}}]}
-        72b8238c \{"at":"2027-01-08T00:14:54.605891Z","tray":"T3","events":[\{"corrected":\{"insert":[4,"unreadable"]}}]}
-        e669cca9 \{"at":"2027-01-08T00:14:54.608091Z","tray":"T3","events":[\{"held":\{"code":"L"}},\{"held":\{"code":"M"}},\{"held":\{"code":"N"}},\{"aligned":[4,[\{"code":"L"},\{"code":"M"},\{"code":"N"},\{"code":"L"}]]},\{"counted":\{"code":"O"}}]}
-        ad539da8 \{"at":"2027-01-08T00:14:54.610205Z","tray":"T4","events":[\{"counted":\{"code":"P"}},\{"counted":\{"code":"Q"}},\{"counted":\{"code":"R"}},\{"counted":\{"code":"S"}},\{"counted":\{"code":"T"}}]}
-        7d99b8e3 \{"at":"2027-01-08T00:14:54.611995Z","tray":"T4","events":[\{"corrected":\{"remove":[4,5]}}]}
-        3563a8f8 \{"at":"2027-01-08T00:14:54.614155Z","tray":"T4","events":[\{"held":\{"code":"Q"}},\{"aligned":[2,[\{"code":"Q"},\{"code":"R"}]]}]}
-        291ba970 \{"at":"2027-01-08T00:14:54.616577Z","tray":"T5","events":[\{"counted":\{"code":"U"}},\{"counted":\{"code":"V"}},\{"counted":\{"code":"W"}}]}
-        2b15331f \{"at":"2027-01-08T00:14:54.618160Z","tray":"T5","events":[\{"corrected":\{"insert":[4,\{"code":"X"}]}}]}
-        adbe2247 \{"at":"2027-01-08T00:14:54.620531Z","tray":"T5","events":[\{"held":\{"code":"V"}},\{"held":\{"code":"W"}},\{"aligned":[3,[\{"code":"V"},\{"code":"W"},\{"code":"X"}]]},\{"counted":\{"code":"Y"}}]}
-        535c8275 \{"at":"2027-01-08T00:14:54.622129Z","tray":"T5","events":[\{"corrected":"undo"}]}
-
-        """,
-    )
-
+    write_file("d/journal", before_scanned_since)
     for tray in ["T1", "T2", "T3"] { expect_refusal("undo d {tray}", scanned_since) }
     expect run_command("undo d T4") == CommandResult {
       stdout: """
