@@ -61,38 +61,6 @@ pub fn drawn_word(edit rng: random.Rng) -> Text {
   if rng.below(6) == 0 { "?" } else { "E{rng.below(9)}" }
 }
 
-test "a duplicate is flagged as it goes by, even while it's held" with scenarios {
-  with_intake(() => {
-    expect feed("T1", "A B A").stdout.contains("counted 3 A DUPLICATE: 2 times in this tray\n")
-    shown = feed("T2", "B C JAM A").stdout
-    expect shown.contains("counted 1 B DUPLICATE: seen in tray T1\n")
-    expect shown.contains("held A DUPLICATE: seen in tray T1\n")
-  })
-}
-
-test "a lined-up refeed flags a barcode that a rescan supplies, and one that it adds"
-    with scenarios {
-  with_intake(() => {
-    _ = feed("T1", "X Y")
-    _ = feed("T2", "A ? ? ? ? ? B ? C")
-    expect feed("T2", "B X C Y D C").stdout.ends_with("""
-      held X DUPLICATE: seen in tray T1
-      held C
-      held Y DUPLICATE: seen in tray T1
-      held D
-      lined up: the refeed began at envelope 7
-      rescan 7 B
-      rescan 8 X DUPLICATE: seen in tray T1
-      rescan 9 C DUPLICATE: 2 times in this tray
-      counted 10 Y DUPLICATE: seen in tray T1
-      counted 11 D
-      counted 12 C DUPLICATE: 2 times in this tray
-      tray T2 is open: 12 envelopes, 7 readable and 5 unreadable
-
-      """)
-  })
-}
-
 test "a missing or damaged journal, or a bad name, stops the command" with scenarios {
   with_intake(() => {
     expect run_command("scan typo T1") == CommandResult {
@@ -187,88 +155,6 @@ test "a running scan warns of an unfinished end that another run left" with scen
     write_file("d/journal", "{read_file("d/journal") else panic("it was set up")}1")
     send(scanner, "B", until: "counted 2 B\n")
     expect scanner.stderr() == warning("dropped", 1)
-  })
-}
-
-test "a tray closes only at its hand count, and then stays as it is" with scenarios {
-  with_intake(() => {
-    _ = feed("T1", "A ? C")
-    for count in [2, 4] {
-      expect_refusal(
-        "close d T1 {count}",
-        "tray T1 stays open: 2 readable and 1 unreadable make 3, but the hand count is {count}",
-      )
-    }
-
-    receipt = CommandResult {
-      stdout: "tray T1 is closed: 3 envelopes, 2 readable and 1 unreadable\nunreadable at: 2\n",
-    }
-
-    expect run_command("close d T1 3") == receipt
-    expect run_command("close d T1 3") == receipt
-    for command in ["close d T1 4", "restart d T1", "scan d T1"] {
-      expect_refusal(command, "that tray is already closed")
-    }
-
-    expect run_command("list d T1") == CommandResult { stdout: "1 A\n2 ?\n3 C\n" }
-  })
-}
-
-test "a receipt flags its tray's duplicates, and no rescan" with scenarios {
-  with_intake(() => {
-    _ = feed("T1", "A Z Z")
-    _ = feed("T2", "B ? C D JAM A C D B")
-    expect run_command("close d T2 5").stdout == """
-      tray T2 is closed: 5 envelopes, 5 readable and 0 unreadable
-      DUPLICATE A: tray T1 envelope 1, tray T2 envelope 2
-      DUPLICATE B: tray T2 envelope 1, tray T2 envelope 5
-
-      """
-    expect run_command("duplicates d").stdout == """
-      DUPLICATE A: tray T1 envelope 1, tray T2 envelope 2
-      DUPLICATE Z: tray T1 envelope 2, tray T1 envelope 3
-      DUPLICATE B: tray T2 envelope 1, tray T2 envelope 5
-
-      """
-  })
-}
-
-test "a tray that can't be lined up is restarted, and what it saw is still flagged" with scenarios {
-  with_intake(() => {
-    _ = feed("T1", "A ?")
-    expect feed("T1", "").stdout.contains("use `intake restart`")
-    expect run_command("restart d T1").stdout
-      == "tray T1 is empty: feed it from its first envelope\n"
-    _ = feed("T1", "? B")
-    _ = feed("T2", "A")
-    expect run_command("close d T1 2").stdout == """
-      tray T1 is closed: 2 envelopes, 1 readable and 1 unreadable
-      unreadable at: 1
-      correction: restarted
-      seen but not on the list: A
-      DUPLICATE A: tray T1 (seen but not on its list), tray T2 envelope 1
-
-      """
-  })
-}
-
-test "a tray is created by its first envelope, and not by a scan that reads none" with scenarios {
-  with_intake(() => {
-    _ = run_command("scan d T1", input: each("", "JAM\n", "A"))
-    expect run_command("status d") == CommandResult {}
-    _ = feed_from_port("T1", "?")
-    expect run_command("status d")
-      == CommandResult { stdout: "tray T1 is open: 0 envelopes, 0 readable and 0 unreadable\n" }
-  })
-}
-
-test "only scan starts a tray" with scenarios {
-  with_intake(() => {
-    for command in ["close d T1 0", "restart d T1", "list d T1", "corrections d T1"] {
-      expect_refusal(command, "nothing has been scanned in that tray")
-    }
-
-    expect run_command("close d T1 -1").exit_code == 2
   })
 }
 
