@@ -2,8 +2,8 @@
 import random
 import unix
 import server/scenarios {
-  CommandResult, HostProcess, becomes_true, check_all_or_nothing, check_concurrent, power_loss,
-  read_file, run_command, start_command, write_file,
+  CommandResult, HostProcess, becomes_true, check_concurrent, read_file, run_command, start_command,
+  write_file,
 }
 import ./model { Center, printed_on }
 
@@ -14,7 +14,7 @@ pub fn with_intake(scene: fn()) {
   })
 }
 
-fn lines_of(words: Str) -> Text { words.words().map(word => "{word}\n").join("") }
+pub fn lines_of(words: Str) -> Text { words.words().map(word => "{word}\n").join("") }
 
 pub fn feed(tray: Str, words: Str) -> CommandResult {
   run_command("scan d {tray}", input: lines_of(words))
@@ -30,14 +30,14 @@ pub fn feed_from_terminal(tray: Str, words: Str) -> CommandResult {
 }
 
 // Sends these lines to a running scan, which then has to print `until`.
-fn send(scanner: HostProcess, words: Str, until: Str) {
+pub fn send(scanner: HostProcess, words: Str, until: Str) {
   earlier = scanner.stdout().size
   scanner.type_text(lines_of(words))
   expect becomes_true(1s, () => scanner.stdout()[earlier..].contains(until))
 }
 
 // Returns a scan that has counted these envelopes in an empty tray, and is waiting for more.
-fn start_scan(tray: Str, words: Str) -> HostProcess {
+pub fn start_scan(tray: Str, words: Str) -> HostProcess {
   fed = words.words().list()
   scanner = start_command("scan d {tray}")
   send(scanner, words, until: "counted {fed.size} {fed[fed.size - 1]}\n")
@@ -59,103 +59,6 @@ fn each_correction() -> Text {
 // There are few barcodes, so that most have twins.
 pub fn drawn_word(edit rng: random.Rng) -> Text {
   if rng.below(6) == 0 { "?" } else { "E{rng.below(9)}" }
-}
-
-test "a missing or damaged journal, or a bad name, stops the command" with scenarios {
-  with_intake(() => {
-    expect run_command("scan typo T1") == CommandResult {
-      exit_code: 2,
-      stderr: "intake: that folder has no journal (see `intake init`)\n",
-    }
-
-    expect run_command("scan d ../T1").exit_code == 2
-    write_file("d/journal", "intake journal 1\nnonsense\n")
-    damaged = CommandResult { exit_code: 2, stderr: "intake: the journal is damaged at line 2\n" }
-    expect feed("T1", "A") == damaged
-    expect run_command("status d") == damaged
-  })
-}
-
-fn warning(action: Str, bytes: Int) -> Text {
-  "intake: {action} an unfinished end of the journal ({bytes} bytes), so records may be missing\n"
-}
-
-// Saves three trays and closes one, and returns the journal.
-fn save_three_trays() -> List<u8> {
-  for (tray, words) in [("T1", "A B C"), ("T2", "D E A"), ("T3", "F")] { _ = feed(tray, words) }
-  expect run_command("pull d T2 1").exit_code == 0 and run_command("close d T1 3").exit_code == 0
-  scenarios.read_file_bytes("d/journal") else panic("it was set up")
-}
-
-test "trays don't vanish without a word if the journal's end is zeroed" with scenarios {
-  with_intake(() => {
-    saved = save_three_trays()
-    write_file("d/journal", saved[..40] + List.filled(saved.size - 40, u8(0)))
-    lost = saved.size - "intake journal 1\n".size
-    for command in ["status d", "duplicates d"] {
-      expect run_command(command) == CommandResult { stderr: warning("ignored", lost) }
-    }
-
-    expect feed("T4", "A").stderr == warning("ignored", lost) + warning("dropped", lost)
-    expect run_command("status d")
-      == CommandResult { stdout: "tray T4 is open: 1 envelope, 1 readable and 0 unreadable\n" }
-  })
-}
-
-// T1 is A B C, and is closed.
-const closed_tray: [u8] = embed "scenes/journals/closed_tray.txt"
-
-test "the trays before a zeroed end are still shown" with scenarios {
-  with_intake(() => {
-    unfinished = `31877a60 {"at":"2027` + "\u{0}".repeat(200)
-    write_file("d/journal", concat([closed_tray, unfinished]))
-    expect run_command("status d") == CommandResult {
-      stdout: "tray T1 is closed: 3 envelopes, 3 readable and 0 unreadable\n",
-      stderr: warning("ignored", 220),
-    }
-  })
-}
-
-// The journal is cut anywhere, and zeros may follow. Some of these commands are then refused.
-test "every command warns of just the bytes that it passes over, and otherwise acts the same" (
-  seed: u32,
-) with scenarios {
-  set_time_limit(120s)
-  with_intake(() => {
-    var rng = random.new(seed)
-    saved = save_three_trays()
-    for command in [
-      "scan d T2", "close d T2 2", "restart d T2", "key d T2 1 K", "insert d T2 1 K",
-      "remove d T2 1 1", "pull d T2 1", "undo d T2", "corrections d T2", "list d T2",
-      "duplicates d", "status d",
-    ] {
-      kept = saved[..saved.size - rng.below(saved.size - "intake journal 1".size)]
-      sound = kept[..(kept.find_last('\n') else panic("it has the header")) + 1]
-      write_file("d/journal", sound)
-      expected = run_command(command)
-      expect not expected.stderr.contains("records may be missing")
-
-      damaged = kept + List.filled(rng.below(2) * rng.below(2000), u8(0))
-      write_file("d/journal", damaged)
-      shown = run_command(command)
-      lost = damaged.size - sound.size
-      var warnings = if lost > 0 { warning("ignored", lost) } else { "" }
-      if scenarios.read_file_bytes("d/journal") is some(left) and not left.starts_with(damaged) {
-        warnings += warning("dropped", lost)
-      }
-
-      expect shown == CommandResult { ..expected, stderr: warnings + expected.stderr }
-    }
-  })
-}
-
-test "a running scan warns of an unfinished end that another run left" with scenarios {
-  with_intake(() => {
-    scanner = start_scan("T1", "A")
-    write_file("d/journal", "{read_file("d/journal") else panic("it was set up")}1")
-    send(scanner, "B", until: "counted 2 B\n")
-    expect scanner.stderr() == warning("dropped", 1)
-  })
 }
 
 test "removing a double read clears its flag, but not that of another tray" with scenarios {
@@ -588,98 +491,6 @@ test "a number that's out of range is refused, and a malformed one is a wrong co
   })
 }
 
-test "whatever fails, a command happens completely or not at all" with scenarios {
-  (command, input) = each(("scan d T1", "B C D E F"), ("close d T1 4", ""), ("restart d T1", ""))
-  with_intake(() => {
-    _ = feed("T1", "A B ? D")
-    check_all_or_nothing(command, input: lines_of(input), reads: ["status d", "list d T1"])
-  })
-}
-
-test "a close that's repeated after a failed sync survives a power cut" with scenarios {
-  faults = "error(Disk.sync_yielding, 3, failed(other)), error(Disk.size, 2, failed(other)), late_power_loss(after_failed_sync, 1)"
-  with_intake(() => {
-    _ = feed("T1", "A B ? D")
-    check_all_or_nothing("close d T1 4", reads: ["status d", "list d T1"], replay: faults)
-  })
-}
-
-test "what was shown as counted survives, and a refeed then finishes the tray" with scenarios {
-  with_intake(() => {
-    _ = feed("T1", "A B C")
-    shown = simulate(() => {
-      scanner = start_command("scan d T1")
-      for word in ["B", "C", "D", "E", "F"] {
-        scanner.type_text("{word}\n")
-        _ = becomes_true(1s, () => scanner.stdout().contains(" {word}\n"))
-      }
-
-      scanner.close_input()
-      _ = scanner.wait_for_exit(1m)
-      scanner.stdout()
-    })
-
-    power_loss()
-    saved = run_command("list d T1").stdout
-    expect saved.starts_with("1 A\n2 B\n3 C\n")
-    for line in shown.lines() {
-      if line.strip_prefix("counted ") is some(envelope) { expect saved.contains("{envelope}\n") }
-    }
-
-    expect feed("T1", "B C D E F G").exit_code == 0
-    expect run_command("close d T1 7")
-      == CommandResult { stdout: "tray T1 is closed: 7 envelopes, 7 readable and 0 unreadable\n" }
-  })
-}
-
-fn list_and_record() -> Text {
-  run_command("list d T1").stdout + run_command("corrections d T1").stdout
-}
-
-test "a correction happens whole or not at all, and survives once it's shown" with scenarios {
-  set_time_limit(120s)
-  (command, corrected) = each(
-    ("key d T1 2 K", "1 A\n2 K\n3 C\ncorrection: keyed 2 B as K\n"),
-    ("insert d T1 2 K", "1 A\n2 K\n3 B\n4 C\ncorrection: inserted 2 K\n"),
-    ("remove d T1 1 2", "1 C\ncorrection: removed 1 A\ncorrection: removed 2 B\n"),
-    ("pull d T1 2", "1 A\n2 C\ncorrection: pulled 2 B\n"),
-  )
-
-  with_intake(() => {
-    _ = feed("T1", "A B C")
-    shown = simulate(() => run_command(command).stdout) + run_command("corrections d T1").stdout
-    power_loss()
-    saved = list_and_record()
-    expect saved == corrected or (shown.is_empty() and saved == "1 A\n2 B\n3 C\n")
-  })
-}
-
-test "an undo happens whole or not at all, and survives once it's shown" with scenarios {
-  set_time_limit(120s)
-  removal = "correction: removed 1 A\ncorrection: removed 2 B\n"
-  undoing = "correction: undid removed 1 A\ncorrection: undid removed 2 B\n"
-  with_intake(() => {
-    _ = feed("T1", "A B C")
-    expect run_command("remove d T1 1 2").exit_code == 0
-    shown = simulate(() => run_command("undo d T1").stdout) + run_command("corrections d T1").stdout
-    power_loss()
-    saved = list_and_record()
-    expect saved == "1 A\n2 B\n3 C\n{removal}{undoing}"
-      or (shown == removal and saved == "1 C\n{removal}")
-  })
-}
-
-test "the corrections are shown with a warning if the journal can't be synced" with scenarios {
-  with_intake(() => {
-    _ = feed("T1", "A B")
-    expect run_command("pull d T1 1").exit_code == 0
-    scenarios.main_host().edit_disk(disk => { disk.syncs_before_failure = 0 })
-    shown = run_command("corrections d T1")
-    expect shown.exit_code == 0 and shown.stdout == "correction: pulled 1 A\n"
-    expect shown.stderr.contains("couldn't make sure that these corrections are on the disk")
-  })
-}
-
 test "the corrections can be read while their tray is being scanned" with scenarios {
   with_intake(() => {
     _ = feed("T1", "A")
@@ -850,15 +661,6 @@ test "every run that waits long for a suspended writer says so" with scenarios {
       expect scanner.stderr()
         .starts_with("waiting for the lock on d/journal: end the run that has it")
     }
-  })
-}
-
-test "a signal ends the scan with its tally" with scenarios {
-  with_intake(() => {
-    scanner = start_scan("T1", "A")
-    scanner.signal(:int)
-    expect scanner.wait_for_exit(1s) == 130
-    expect scanner.stdout().ends_with("tray T1 is open: 1 envelope, 1 readable and 0 unreadable\n")
   })
 }
 
