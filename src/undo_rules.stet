@@ -4,7 +4,19 @@ import ./overlap_rules {
   can_mimic_rescan, has_two_matches, is_certain, is_match, is_pass, true_without_mimics,
 }
 import ./scans { Barcode, Scan }
-import ./trays { Tray }
+import ./trays { Correction, Tray }
+
+// Undoing a correction straight away leaves the list and the copies as they were before it.
+pub proof fn undo_restores(was: Tray, correction: Correction, corrected: Tray, now: Tray) {
+  require correction is not :undo and corrected.follows(was, :corrected(correction))
+  claim corrected.accepts(:corrected(:undo))
+  claim if now.follows(corrected, :corrected(:undo)) {
+    now.scans == was.scans and every barcode: Barcode {
+      now.pulled_copies(barcode) == was.pulled_copies(barcode)
+        and (now.copies.get(barcode) else 0) == (was.copies.get(barcode) else 0)
+    }
+  }
+}
 
 // An undo would be taken, and would leave the start of the real tray, with each envelope once.
 spec fn undoes_to_real(tray: Tray, real: [Barcode]) -> Bool {
