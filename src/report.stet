@@ -2,7 +2,7 @@
 import ./align { Doubt }
 import ./ledger { Draft, Ledger, Place, TrayName }
 import ./scans { Barcode, Scan }
-import ./trays { Change, Entry, Event, Tray, shows }
+import ./trays { Effect, Entry, Event, Tray, shows }
 
 // The text has the line that sends staff after this barcode.
 pub spec fn lists_duplicate(text: [u8], barcode: Barcode) -> Bool {
@@ -63,14 +63,14 @@ fn record_lines(entry: Entry) -> Text { entry_lines(entry, "correction: ", typed
 // A command and the record both print these, so they can't disagree.
 fn entry_lines(entry: Entry, prefix: Str, label_typed: fn(Scan) -> Text) -> Text {
   match entry {
-    :made(change) => change_lines(change, prefix, label_typed)
-    :undid(change) => change_lines(change, "{prefix}undid ", typed => typed.label())
+    :made(effect) => effect_lines(effect, prefix, label_typed)
+    :undid(effect) => effect_lines(effect, "{prefix}undid ", typed => typed.label())
     :restarted => "{prefix}restarted\n"
   }
 }
 
-fn change_lines(change: Change, prefix: Str, label_typed: fn(Scan) -> Text) -> Text {
-  match change {
+fn effect_lines(effect: Effect, prefix: Str, label_typed: fn(Scan) -> Text) -> Text {
+  match effect {
     :keyed(number, was, now) => "{prefix}keyed {number} {was.label()} as {label_typed(now)}\n"
     :inserted(number, scan) => "{prefix}inserted {number} {label_typed(scan)}\n"
     :removed(first, scans) => {

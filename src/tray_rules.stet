@@ -88,17 +88,17 @@ spec fn Tray.is_corrected(self, was: Tray, correction: Correction) -> Bool {
         and entry == :made(:removed(first, list[first - 1..last]))
       :pull(number) => @scans == list[..number - 1] + list[number..]
         and entry == :made(:pulled(number, list[number - 1]))
-      :undo => was.corrections.last() is some(:made(change))
+      :undo => was.corrections.last() is some(:made(effect))
         and @scans == was.undone_list()
-        and entry == :undid(change)
+        and entry == :undid(effect)
     }
 }
 
 // The list with just its last correction reversed, if the record ends with one.
 pub spec fn Tray.undone_list(self) -> [Scan] {
-  some(:made(change)) = @corrections.last() else return @scans
-  if not change.is_within(@scans.size) { return @scans }
-  match change {
+  some(:made(effect)) = @corrections.last() else return @scans
+  if not effect.is_within(@scans.size) { return @scans }
+  match effect {
     :keyed(number, scan, _) => @scans[..number - 1] + [scan] + @scans[number..]
     :inserted(number, _) => @scans[..number - 1] + @scans[number..]
     :removed(first, scans) => @scans[..first - 1] + scans + @scans[first - 1..]
@@ -107,7 +107,7 @@ pub spec fn Tray.undone_list(self) -> [Scan] {
 }
 
 // A list of this size has the envelope that the change left, or the gap.
-spec fn Change.is_within(self, size: Int) -> Bool {
+spec fn Effect.is_within(self, size: Int) -> Bool {
   match self {
     :keyed(number, _, _) | :inserted(number, _) => 1 <= number <= size
     :removed(number, _) | :pulled(number, _) => 1 <= number <= size + 1
@@ -118,7 +118,7 @@ spec fn Change.is_within(self, size: Int) -> Bool {
 // correction.
 pub spec fn Tray.is_crossed_by(self, overlap: Int, count: Int) -> Bool {
   start = @scans.size - overlap
-  @corrections.last() is some(:made(change)) and match change {
+  @corrections.last() is some(:made(effect)) and match effect {
     :keyed(number, _, _) | :inserted(number, _) => covers(start, count, number)
     :removed(number, _) | :pulled(number, _) => covers(@scans.size, count - overlap, number)
       or (covers(start, count, number - 1) and covers(start, count, number))

@@ -23,14 +23,14 @@ pub type Correction =
   | undo  // It takes back the record's last entry, which has to be one of the others.
 
 // What a correction did to the list.
-pub type Change =
+pub type Effect =
   | keyed(number: Int, was: Scan, now: Scan)
   | inserted(number: Int, scan: Scan)
   | removed(first: Int, scans: List<Scan>)
   | pulled(number: Int, scan: Scan)
 
 // One item on the tray's record.
-pub type Entry = made(Change) | undid(Change) | restarted
+pub type Entry = made(Effect) | undid(Effect) | restarted
 
 pub table Refusal   | message: LogLine {
   already_closed    | "that tray is already closed"
@@ -67,7 +67,7 @@ pub type Tray {
   }
   claim every barcode: Barcode { count_pulls(@corrections, barcode) >= 0 }
   // Whatever has been scanned since, the last correction's place is still on the list.
-  claim if @corrections.last() is some(:made(change)) { change.is_within(@scans.size) }
+  claim if @corrections.last() is some(:made(effect)) { effect.is_within(@scans.size) }
   claim if @corrections.last() is some(:made(:pulled(_, :code(barcode)))) {
     count_pulls(@corrections, barcode) > 0
   }
@@ -127,9 +127,9 @@ fn Tray.change(edit self, event: Event) {
 
 // These `count` scans begin with the list's last `overlap` envelopes.
 fn Tray.crosses_correction(self, overlap: Size, count: Size) -> Bool {
-  some(:made(change)) = @corrections.last() else return false
+  some(:made(effect)) = @corrections.last() else return false
   first = @scans.size - overlap + 1
-  match change {
+  match effect {
     :keyed(number, _, _) | :inserted(number, _) => first <= number
     :removed(number, _) | :pulled(number, _) => if number > @scans.size {
       count > overlap
@@ -253,14 +253,14 @@ fn Tray.pull(edit self, number: Int) {
   @corrections.push(:made(:pulled(number, scan)))
 }
 
-// Later scans only add to the list's end, so the change's numbers still hold. In an older journal,
-// a rescan may have read an envelope that was typed as unreadable, so the copy to drop is the one
-// on the list.
+// Later scans only add to the list's end, so the correction's numbers still hold. In an older
+// journal, a rescan may have read an envelope that was typed as unreadable, so the copy to drop is
+// the one on the list.
 fn Tray.undo(edit self) {
   proved require @hand_count is none
 
-  some(:made(change)) = @corrections.last() else fail Refusal.nothing_to_undo
-  match change {
+  some(:made(effect)) = @corrections.last() else fail Refusal.nothing_to_undo
+  match effect {
     :keyed(number, was, _) => {
       listed = replace(edit @scans[number - 1], was)
       if listed is :code(barcode) { @copies[barcode] -= 1 }
@@ -280,7 +280,7 @@ fn Tray.undo(edit self) {
     }
   }
 
-  @corrections.push(:undid(change))
+  @corrections.push(:undid(effect))
 }
 
 fn return_copies(edit copies: Map<Barcode, Int>, returned: [Scan]) {
