@@ -30,16 +30,6 @@ spec fn Correction.fits(self, tray: Tray) -> Bool {
 
 // This is what the event makes of `was`.
 pub spec fn Tray.follows(self, was: Tray, event: Event) -> Bool {
-  @has_changed(was, event)
-    and @is_scanned_since == match event {
-      :counted(_) => was.is_scanned_since or was.is_crossed_by(0, 1)
-      :aligned(overlap, fed) => was.is_scanned_since or was.is_crossed_by(overlap, fed.size)
-      :held(_) | :closed(_) => was.is_scanned_since
-      :restarted | :corrected(_) => false
-    }
-}
-
-spec fn Tray.has_changed(self, was: Tray, event: Event) -> Bool {
   has_right_list = match event {
     :counted(scan) => @scans == was.scans + [scan]
     :aligned(overlap, fed) => is_spliced(was.scans, fed, overlap, @scans)
@@ -54,10 +44,23 @@ spec fn Tray.has_changed(self, was: Tray, event: Event) -> Bool {
 
   closes_if_asked = if event is :closed(total) { @hand_count == total } else { @hand_count is none }
 
+  knows_if_scanned_since = @is_scanned_since == match event {
+    :counted(_) => was.is_scanned_since or was.is_crossed_by(0, 1)
+    :aligned(overlap, fed) => was.is_scanned_since or was.is_crossed_by(overlap, fed.size)
+    :held(_) | :closed(_) => was.is_scanned_since
+    :restarted | :corrected(_) => false
+  }
+
   // No barcode that was seen is overlooked or forgotten, and none is made up.
-  has_right_list and keeps_record and closes_if_asked and every barcode: Barcode {
+  has_right_barcodes = every barcode: Barcode {
     @copies.has(barcode) == (was.copies.has(barcode) or shows(event, barcode))
   }
+
+  has_right_list
+    and keeps_record
+    and closes_if_asked
+    and knows_if_scanned_since
+    and has_right_barcodes
 }
 
 // `now` is `was` with the refeed's last envelopes added. The first `overlap` add none.

@@ -95,41 +95,22 @@ pub fn Tray.apply(edit self, event: Event) {
   claim if succeeds { @follows(old self, event) } else { identical(self, old self) }
 
   if @is_closed() { fail Refusal.already_closed }
-  is_scanned_since = match event {
-    :counted(_) => @is_scanned_since or @crosses_correction(overlap: 0, count: 1)
-    :aligned(overlap, fed) => @is_scanned_since or @crosses_correction(overlap, fed.size)
-    :held(_) | :closed(_) => @is_scanned_since
-    :restarted | :corrected(_) => false
-  }
-
-  @change(event)
-  @is_scanned_since = is_scanned_since
-}
-
-fn Tray.change(edit self, event: Event) {
-  proved require @hand_count is none
-  claim succeeds == (old self).accepts(event)
-  claim if succeeds { @has_changed(old self, event) } else { identical(self, old self) }
-
   match event {
     :counted(scan) => @count(scan)
     :held(scan) => @see(scan)
     :aligned(overlap, fed) => @splice(overlap, fed)
     :restarted => @restart()
     :closed(hand_count) => @close(hand_count)
-    :corrected(:key(number, scan)) => @key(number, scan)
-    :corrected(:insert(number, scan)) => @insert(number, scan)
-    :corrected(:remove(first, last)) => @remove(first, last)
-    :corrected(:pull(number)) => @pull(number)
-    :corrected(:undo) => @undo()
+    :corrected(correction) => @correct(correction)
   }
 }
 
-// These `count` scans begin with the list's last `overlap` envelopes.
-fn Tray.crosses_correction(self, overlap: Size, count: Size) -> Bool {
-  some(:made(effect)) = @corrections.last() else return false
+// Notes whether the next `count` scans make it too late to undo the last correction. They begin
+// with the list's last `overlap` envelopes, and haven't been added to it yet.
+fn Tray.note_pass(edit self, overlap: Size, count: Size) {
+  some(:made(effect)) = @corrections.last() else return
   first = @scans.size - overlap + 1
-  match effect {
+  crosses_correction = match effect {
     :keyed(number, _, _) | :inserted(number, _) => first <= number
     :removed(number, _) | :pulled(number, _) => if number > @scans.size {
       count > overlap
@@ -137,9 +118,18 @@ fn Tray.crosses_correction(self, overlap: Size, count: Size) -> Bool {
       first < number
     }
   }
+
+  if crosses_correction { @is_scanned_since = true }
 }
 
 fn Tray.count(edit self, scan: Scan) {
+  proved require @hand_count is none
+
+  @note_pass(overlap: 0, count: 1)
+  @append(scan)
+}
+
+fn Tray.append(edit self, scan: Scan) {
   proved require @hand_count is none
 
   @scans.push(scan)
@@ -157,6 +147,7 @@ fn Tray.splice(edit self, overlap: Size, fed: [Scan]) {
     fail Refusal.overlap_conflicts
   }
 
+  @note_pass(overlap, fed.size)
   start = @scans.size - overlap
   spec was = self
   for i, scan in fed {
@@ -174,7 +165,7 @@ fn Tray.splice(edit self, overlap: Size, fed: [Scan]) {
       @copies.has(barcode) == (was.copies.has(barcode) or fed[..i].has(:code(barcode)))
     }
 
-    if i < overlap { @reread(start + i, scan) } else { @count(scan) }
+    if i < overlap { @reread(start + i, scan) } else { @append(scan) }
   }
 }
 
@@ -194,6 +185,7 @@ fn Tray.restart(edit self) {
   @scans.clear()
   keep_only_pulled(edit @copies, @pulled)
   @corrections.push(:restarted)
+  @is_scanned_since = false
 }
 
 fn keep_only_pulled(edit copies: Map<Barcode, Int>, pulled: Map<Barcode, Int>) {
@@ -203,6 +195,31 @@ fn keep_only_pulled(edit copies: Map<Barcode, Int>, pulled: Map<Barcode, Int>) {
   }
 
   for barcode, edit count in copies { count = pulled.get(barcode) else 0 }
+}
+
+fn Tray.close(edit self, hand_count: Size) {
+  if @scans.size != hand_count { fail Refusal.wrong_count }
+  @hand_count = hand_count
+}
+
+fn Tray.correct(edit self, correction: Correction) {
+  proved require @hand_count is none
+  claim succeeds == correction.fits(old self)
+  claim if succeeds {
+    @follows(old self, :corrected(correction))
+  } else {
+    identical(self, old self)
+  }
+
+  match correction {
+    :key(number, scan) => @key(number, scan)
+    :insert(number, scan) => @insert(number, scan)
+    :remove(first, last) => @remove(first, last)
+    :pull(number) => @pull(number)
+    :undo => @undo()
+  }
+
+  @is_scanned_since = false
 }
 
 fn Tray.key(edit self, number: Int, scan: Scan) {
@@ -293,9 +310,4 @@ fn return_copies(edit copies: Map<Barcode, Int>, returned: [Scan]) {
   for scan in returned {
     if scan is :code(barcode) { copies[barcode] += 1 }
   }
-}
-
-fn Tray.close(edit self, hand_count: Size) {
-  if @scans.size != hand_count { fail Refusal.wrong_count }
-  @hand_count = hand_count
 }
