@@ -354,17 +354,9 @@ pub fn Draft.tray(self) -> read Tray { @ledger.tray(@name) }
 pub fn Draft.record(edit self, take event: Event) {
   claim identical(@start, old @start) and @name == old @name
   claim @events == if succeeds { old @events + [old event] } else { old @events }
-  claim if old event is :corrected(:undo) {
-    succeeds == (old self).tray().can_undo()
-  } else {
-    succeeds == (old self).tray().accepts(old event)
-  }
+  claim succeeds == (old self).tray().accepts_new(old event)
 
-  // The tray itself would take it, since older builds saved such undos, and those stand.
-  if event is :corrected(:undo) and @tray().is_scanned_since and not @tray().is_closed() {
-    fail Refusal.scanned_since
-  }
-
+  @tray().refuse_late_undo(event)
   @ledger.apply(@name, event)
   @events.push(event)
 }

@@ -5,7 +5,8 @@ part of trays
 import ./overlap_rules { is_possible }
 
 // An open tray takes any event but a refeed that contradicts it, a close with the wrong count, or a
-// correction that doesn't fit it.
+// correction that doesn't fit it. That's all that a saved event has to meet, so it includes an undo
+// that's too late. A new event has to meet `accepts_new`.
 pub spec fn Tray.accepts(self, event: Event) -> Bool {
   @hand_count is none and match event {
     :counted(_) | :held(_) | :restarted => true
@@ -15,6 +16,12 @@ pub spec fn Tray.accepts(self, event: Event) -> Bool {
   }
 }
 
+// A command may record this event now.
+pub spec fn Tray.accepts_new(self, event: Event) -> Bool {
+  if event is :corrected(:undo) { @can_undo() } else { @accepts(event) }
+}
+
+// A new undo is also refused once later scans rest on the correction, by `refuse_late_undo`.
 pub spec fn Tray.can_undo(self) -> Bool { @accepts(:corrected(:undo)) and not @is_scanned_since }
 
 spec fn Correction.fits(self, tray: Tray) -> Bool {

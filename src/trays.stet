@@ -88,7 +88,16 @@ pub fn Tray.pulled_copies(self, barcode: Barcode) -> Int {
   @pulled.get(barcode) else 0
 }
 
-// This is the only way to change a tray.
+// Refuses an undo that later scans rest on. `Draft.record` asks this of each new event. It isn't
+// part of `apply`, which also replays the journal: older builds saved such undos, and those stand.
+pub fn Tray.refuse_late_undo(self, event: Event) {
+  // For a closed tray, `apply` gives the better reason.
+  if event is :corrected(:undo) and @is_scanned_since and not @is_closed() {
+    fail Refusal.scanned_since
+  }
+}
+
+// This is the only way to change a tray, for new events and saved ones alike.
 pub fn Tray.apply(edit self, event: Event) {
   claim if (old @hand_count) is not none { fails }
   claim succeeds == (old self).accepts(event)
@@ -270,9 +279,10 @@ fn Tray.pull(edit self, number: Int) {
   @corrections.push(:made(:pulled(number, scan)))
 }
 
-// Later scans only add to the list's end, so the correction's numbers still hold. In an older
-// journal, a rescan may have read an envelope that was typed as unreadable, so the copy to drop is
-// the one on the list.
+// This goes ahead even if the correction has been scanned since, which `refuse_late_undo` allows
+// only for an undo that's already in the journal. Later scans only add to the list's end, so the
+// correction's numbers still hold. But a rescan may have read an envelope that was typed as
+// unreadable, so the copy to drop is the one on the list.
 fn Tray.undo(edit self) {
   proved require @hand_count is none
 
