@@ -116,11 +116,20 @@ pub spec fn Tray.undone_list(self) -> [Scan] {
   }
 }
 
-// A list of this size has the envelope that the change left, or the gap.
+// A list of this size has the envelope that the correction left, or the gap.
 spec fn Effect.is_within(self, size: Int) -> Bool {
   match self {
     :keyed(number, _, _) | :inserted(number, _) => 1 <= number <= size
     :removed(number, _) | :pulled(number, _) => 1 <= number <= size + 1
+  }
+}
+
+// The correction dropped a copy of this barcode.
+spec fn Effect.dropped(self, barcode: Barcode) -> Bool {
+  match self {
+    :keyed(_, was, _) => was == :code(barcode)
+    :removed(_, scans) => scans.has(:code(barcode))
+    :inserted(_, _) | :pulled(_, _) => false
   }
 }
 

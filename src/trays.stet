@@ -2,6 +2,7 @@
 part tray_rules
 
 import ./align
+import ./counts { Counts }
 import ./scans { Barcode, Scan }
 
 // An event is a decision that has been made, so a saved one means the same if the rules for lining
@@ -48,8 +49,8 @@ pub table Refusal   | message: LogLine {
 // undone, or was only read before a restart. `pulled` has how many of those copies were pulled.
 pub type Tray {
   pub readonly scans: List<Scan> = [],
-  pub readonly copies: Map<Barcode, Int> = Map(),
-  pulled: Map<Barcode, Int> = Map(),
+  pub readonly copies: Counts = Map(),
+  pulled: Counts = Map(),
   pub readonly corrections: List<Entry> = [],
   // The record ends with a correction, and later scans rest on it, so it's too late to undo it.
   pub readonly is_scanned_since: Bool = false,
@@ -68,6 +69,12 @@ pub type Tray {
   claim every barcode: Barcode { count_pulls(@corrections, barcode) >= 0 }
   // Whatever has been scanned since, the last correction's place is still on the list.
   claim if @corrections.last() is some(:made(effect)) { effect.is_within(@scans.size) }
+  // An undo can only return barcodes that the tray has seen, and pulls that it has counted.
+  claim every barcode: Barcode {
+    if @corrections.last() is some(:made(effect)) and effect.dropped(barcode) {
+      @copies.has(barcode)
+    }
+  }
   claim if @corrections.last() is some(:made(:pulled(_, :code(barcode)))) {
     count_pulls(@corrections, barcode) > 0
   }
@@ -142,7 +149,7 @@ fn Tray.append(edit self, scan: Scan) {
   proved require @hand_count is none
 
   @scans.push(scan)
-  if scan is :code(barcode) { @copies.increment(barcode) }
+  counts.add(edit @copies, scan)
 }
 
 fn Tray.see(edit self, scan: Scan) {
@@ -182,9 +189,9 @@ fn Tray.splice(edit self, overlap: Size, fed: [Scan]) {
 fn Tray.reread(edit self, at: Size, scan: Scan) {
   require at < @scans.size
 
-  if @scans[at] is :unreadable and scan is :code(barcode) {
+  if @scans[at] is :unreadable {
     @scans[at] = scan
-    @copies.increment(barcode)
+    counts.add(edit @copies, scan)
   }
 }
 
@@ -197,7 +204,7 @@ fn Tray.restart(edit self) {
   @is_scanned_since = false
 }
 
-fn keep_only_pulled(edit copies: Map<Barcode, Int>, pulled: Map<Barcode, Int>) {
+fn keep_only_pulled(edit copies: Counts, pulled: Counts) {
   claim every barcode: Barcode {
     copies.get(barcode)
       == if (old copies).has(barcode) { some(pulled.get(barcode) else 0) } else { none }
@@ -238,8 +245,8 @@ fn Tray.key(edit self, number: Int, scan: Scan) {
   if @scans[number - 1] == scan { fail Refusal.nothing_to_key }
 
   was = replace(edit @scans[number - 1], scan)
-  if was is :code(barcode) { @copies[barcode] -= 1 }
-  if scan is :code(barcode) { @copies.increment(barcode) }
+  counts.subtract(edit @copies, was)
+  counts.add(edit @copies, scan)
   @corrections.push(:made(:keyed(number, was, scan)))
 }
 
@@ -249,7 +256,7 @@ fn Tray.insert(edit self, number: Int, scan: Scan) {
   if number < 1 or number > @scans.size + 1 { fail Refusal.out_of_range }
 
   @scans.insert(number - 1, scan)
-  if scan is :code(barcode) { @copies.increment(barcode) }
+  counts.add(edit @copies, scan)
   @corrections.push(:made(:inserted(number, scan)))
 }
 
@@ -261,10 +268,7 @@ fn Tray.remove(edit self, first: Int, last: Int) {
 
   removed = copy @scans[first - 1..last]
   @scans.remove_range(first - 1, last)
-  for scan in removed {
-    if scan is :code(barcode) { @copies[barcode] -= 1 }
-  }
-
+  counts.subtract_all(edit @copies, removed)
   @corrections.push(:made(:removed(first, removed)))
 }
 
@@ -275,7 +279,7 @@ fn Tray.pull(edit self, number: Int) {
   if number < 1 or number > @scans.size { fail Refusal.out_of_range }
 
   scan = @scans.remove(number - 1)
-  if scan is :code(barcode) { @pulled.increment(barcode) }
+  counts.add(edit @pulled, scan)
   @corrections.push(:made(:pulled(number, scan)))
 }
 
@@ -290,34 +294,22 @@ fn Tray.undo(edit self) {
   match effect {
     :keyed(number, was, _) => {
       listed = replace(edit @scans[number - 1], was)
-      if listed is :code(barcode) { @copies[barcode] -= 1 }
-      if was is :code(barcode) { @copies[barcode] += 1 }
+      counts.subtract(edit @copies, listed)
+      counts.add(edit @copies, was)
     }
     :inserted(number, _) => {
       listed = @scans.remove(number - 1)
-      if listed is :code(barcode) { @copies[barcode] -= 1 }
+      counts.subtract(edit @copies, listed)
     }
     :removed(first, removed) => {
       @scans.replace_range(first - 1, first - 1, removed)
-      return_copies(edit @copies, removed)
+      counts.add_all(edit @copies, removed)
     }
     :pulled(number, scan) => {
       @scans.insert(number - 1, scan)
-      if scan is :code(barcode) { @pulled[barcode] -= 1 }
+      counts.subtract(edit @pulled, scan)
     }
   }
 
   @corrections.push(:undid(effect))
-}
-
-fn return_copies(edit copies: Map<Barcode, Int>, returned: [Scan]) {
-  claim every barcode: Barcode {
-    copies.has(barcode) == (old copies).has(barcode)
-      and (copies.get(barcode) else 0)
-        == ((old copies).get(barcode) else 0) + returned.count(scan => scan == :code(barcode))
-  }
-
-  for scan in returned {
-    if scan is :code(barcode) { copies[barcode] += 1 }
-  }
 }
