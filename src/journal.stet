@@ -2,7 +2,8 @@
 // flock, and each reads what the others have added before it decides anything.
 import crc
 import io
-import ./ledger { Draft, Ledger, TrayName }
+import ./drafts { Draft }
+import ./ledger { Ledger, TrayName }
 import ./records { Position, Record }
 import ./waiting_room
 

@@ -24,6 +24,8 @@ pub fn Ledger.tray(self, name: TrayName) -> read Tray {
 // A tray that hasn't been used yet starts out open and empty.
 pub spec fn Ledger.tray_or_new(self, name: TrayName) -> Tray { @trays.get(name) else Tray.new() }
 
+pub fn Ledger.add_if_new(edit self, name: TrayName) { _ = @trays.get_or_insert(name, Tray.new()) }
+
 pub fn Ledger.apply(edit self, name: TrayName, event: Event) {
   spec before = (old self).tray_or_new(name)
   claim succeeds == before.accepts(event)
@@ -329,40 +331,4 @@ pub fn Ledger.replay(edit self, name: TrayName, events: [Event]) {
 
     @apply(name, event)
   }
-}
-
-// A ledger while one tray is being changed. It keeps the events, so none can be left unsaved.
-pub type Draft {
-  pub readonly ledger: Ledger,
-  pub readonly name: TrayName,
-  pub readonly events: List<Event> = [],
-  pub readonly start: ProofOnly<Ledger>,  // The ledger that it was made from.
-}
-  claim @ledger.trays.has(@name)
-  claim @ledger.is_replay_of(@start, @name, @events)
-
-pub fn Draft.new(take ledger: Ledger, name: TrayName) -> Draft {
-  claim identical(result.start, old ledger) and result.name == name and result.events.is_empty()
-
-  spec start = ledger
-  _ = ledger.trays.get_or_insert(name, Tray.new())
-  Draft { ledger, name, start: proof_only(start) }
-}
-
-pub fn Draft.tray(self) -> read Tray { @ledger.tray(@name) }
-
-pub fn Draft.record(edit self, take event: Event) {
-  claim identical(@start, old @start) and @name == old @name
-  claim @events == if succeeds { old @events + [old event] } else { old @events }
-  claim succeeds == (old self).tray().accepts_new(old event)
-
-  @tray().refuse_late_undo(event)
-  @ledger.apply(@name, event)
-  @events.push(event)
-}
-
-pub fn Draft.finish(take self) -> (Ledger, List<Event>) {
-  claim result.0.is_replay_of((old self).start, (old self).name, result.1)
-
-  (@ledger, @events)
 }

@@ -3,8 +3,9 @@ import cli
 import io
 import sockets
 import system
+import ./drafts { Draft }
 import ./journal { Journal, Trouble }
-import ./ledger { Draft, TrayName }
+import ./ledger { TrayName }
 import ./records { Damaged, TrayTaken }
 import ./report
 import ./scanning

@@ -1,6 +1,7 @@
 // What the operator and the staff are shown.
 import ./align { Doubt }
-import ./ledger { Draft, Ledger, Place, TrayName }
+import ./drafts { Draft }
+import ./ledger { Ledger, Place, TrayName }
 import ./scans { Barcode, Scan }
 import ./trays { Effect, Entry, Event, Tray, shows }
 

@@ -3,8 +3,9 @@ part refeed_proofs
 
 import io
 import tasks
+import ./drafts { Draft }
 import ./journal { Journal }
-import ./ledger { Draft, TrayName }
+import ./ledger { TrayName }
 import ./overlap_rules { is_certain }
 import ./recorder { Mode }
 import ./report
