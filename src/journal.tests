@@ -1,6 +1,7 @@
 import clock { FakeRandom }
 import file_details
 import system { FakeDisk, FakeLog }
+import ./duplicates
 import ./helpers { scans_of }
 import ./records { TrayTaken }
 import ./scans { Scan }
@@ -34,7 +35,7 @@ test "each run sees what the other has added" {
   first.count("T1", "A")
   second.count("T2", "B")
   first.count("T1", "B")
-  expect first.ledger.other_trays("T1", "B") == ["T2"]
+  expect duplicates.other_trays(first.ledger, "T1", "B") == ["T2"]
   expect saved_scans("T1") == scans_of("A B") and saved_scans("T2") == scans_of("B")
 }
 

@@ -1,3 +1,4 @@
+import ./duplicates
 import ./helpers { scans_of }
 
 fn journal_of(changes: [List<Event>]) -> Text {
@@ -45,7 +46,7 @@ test "a real journal, with each kind of event, replays" {
 
   expect ledger.tray("T1").scans == scans_of("A B") and ledger.tray("T1").hand_count == 2
   expect ledger.tray("T2").scans == scans_of("A ?") and not ledger.tray("T2").is_closed()
-  expect ledger.other_trays("T2", "X") == ["T1"]
+  expect duplicates.other_trays(ledger, "T2", "X") == ["T1"]
 }
 
 test "a real journal, with each kind of correction, replays" {
@@ -141,5 +142,6 @@ test "a saved undo drops the copy that a rescan read on an envelope typed as unr
     [correction, :aligned(fed.size, fed), :corrected(:undo)],
   ]))
 
-  expect ledger.tray("T1").scans == scans_of("A B C D") and ledger.duplicates().is_empty()
+  expect ledger.tray("T1").scans == scans_of("A B C D")
+    and duplicates.in_all_trays(ledger).is_empty()
 }

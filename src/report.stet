@@ -1,7 +1,8 @@
 // What the operator and the staff are shown.
 import ./align { Doubt }
 import ./drafts { Draft }
-import ./ledger { Ledger, Place, TrayName }
+import ./duplicates { Place }
+import ./ledger { Ledger, TrayName }
 import ./scans { Barcode, Scan }
 import ./trays { Effect, Entry, Event, Tray, shows }
 
@@ -101,7 +102,7 @@ pub fn receipt(ledger: Ledger, name: TrayName) -> Text {
     + unreadable_line(tray)
     + corrections(tray)
     + unlisted_lines(tray)
-    + duplicate_lines(ledger, ledger.duplicates_in(name))
+    + duplicate_lines(ledger, duplicates.in_tray(ledger, name))
 }
 
 fn unlisted_lines(tray: Tray) -> Text {
@@ -127,7 +128,7 @@ pub fn all_duplicates(ledger: Ledger) -> Text {
     if ledger.has_twin(barcode) { lists_duplicate(result, barcode) }
   }
 
-  duplicate_lines(ledger, ledger.duplicates())
+  duplicate_lines(ledger, duplicates.in_all_trays(ledger))
 }
 
 fn duplicate_lines(ledger: Ledger, barcodes: Set<Barcode>) -> Text {
@@ -135,7 +136,7 @@ fn duplicate_lines(ledger: Ledger, barcodes: Set<Barcode>) -> Text {
     if ledger.has_twin(barcode) { lists_duplicate(result, barcode) }
   }
 
-  found = ledger.places(barcodes)
+  found = duplicates.places_of(ledger, barcodes)
   var text = ""
   for barcode, places in found {
     invariant every done in barcodes {
@@ -272,7 +273,8 @@ fn flagged(draft: Draft, scan: Scan) -> Text {
   }
 
   :code(barcode) = scan else return scan.label()
-  var warnings = draft.ledger.other_trays(draft.name, barcode).map(other => "seen in tray {other}")
+  var warnings =
+    duplicates.other_trays(draft.ledger, draft.name, barcode).map(other => "seen in tray {other}")
   if draft.tray().copies.get(barcode) is some(count) and count > 1 {
     warnings.push("{count} times in this tray")
   }
