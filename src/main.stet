@@ -10,7 +10,7 @@ import ./records { Damaged, TrayTaken }
 import ./report
 import ./scanning
 import ./scans { Scan }
-import ./trays { Correction, Event, Refusal }
+import ./trays { Correction, Refusal }
 
 // No command changes a tray without first taking its lock.
 claim before Journal.change(_, name, _) { Journal.lock_tray(_, name) returned _ }
@@ -142,9 +142,8 @@ fn correct(folder: Path, name: TrayName, correction: Correction) {
   var intake = open_with_tray(folder, name), text = ""
   _lock = intake.lock_tray(name)
   intake.change(name, (edit draft) => {
-    event = Event.corrected(correction)
-    draft.record(event)
-    text = report.progress(draft, event)
+    draft.record(:corrected(correction))
+    text = report.corrected(draft)
   })
 
   io.write_stdout(text + report.tally(name, intake.ledger.tray(name)))

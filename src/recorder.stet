@@ -11,6 +11,17 @@ pub type Mode =
   | aligning(Refeed)
   | unsure(doubt: Doubt, reach: Size)
 
+// What became of one scan. These are the only events that a scanner causes.
+pub type Outcome = counted(Scan) | held(Scan) | aligned(overlap: Size, fed: List<Scan>)
+
+pub fn Outcome.event(self) -> Event {
+  match self {
+    :counted(scan) => :counted(scan)
+    :held(scan) => :held(scan)
+    :aligned(overlap, fed) => :aligned(overlap, fed)
+  }
+}
+
 // Any refeed is being lined up against this list.
 pub spec fn Mode.is_current(self, list: [Scan]) -> Bool {
   if self is :aligning(refeed) { refeed.saved == list } else { true }
@@ -27,7 +38,7 @@ pub fn after_jam(saved: [Scan]) -> Mode {
   if saved.is_empty() { :counting } else { :aligning(Refeed.new(saved)) }
 }
 
-pub fn Mode.step(edit self, scan: Scan) -> Event {
+pub fn Mode.step(edit self, scan: Scan) -> Outcome {
   claim match old self {
     :awaiting_jam(_) => result == :held(scan) and self is :awaiting_jam(true)
     :counting => result == :counted(scan) and self is :counting
@@ -70,9 +81,9 @@ pub fn Mode.step(edit self, scan: Scan) -> Event {
         :undecided => {}
         :unsure(doubt, reach) => self = :unsure(doubt, reach)
         :aligned(overlap) => {
-          event = Event.aligned(overlap, refeed.fed)
+          outcome = Outcome.aligned(overlap, refeed.fed)
           self = :counting
-          return event
+          return outcome
         }
       }
     }

@@ -6,7 +6,7 @@ import ./trays { Tray }
 
 fn feed(edit tray: Tray, scans: [Scan]) -> Mode {
   var mode = after_jam(tray.scans)
-  for scan in scans { tray.apply(mode.step(scan)) }
+  for scan in scans { tray.apply(mode.step(scan).event()) }
   mode
 }
 

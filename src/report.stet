@@ -3,8 +3,9 @@ import ./align { Doubt }
 import ./drafts { Draft }
 import ./duplicates { Place }
 import ./ledger { Ledger, TrayName }
+import ./recorder { Outcome }
 import ./scans { Barcode, Scan }
-import ./trays { Effect, Entry, Event, Tray, shows }
+import ./trays { Correction, Effect, Entry, Tray, shows }
 
 // The text has the line that sends staff after this barcode.
 pub spec fn lists_duplicate(text: [u8], barcode: Barcode) -> Bool {
@@ -224,8 +225,9 @@ pub fn unfinished(tray: Tray, fed: Size) -> Text {
   "UNSURE: the refeed ended before it could be lined up\nnot counted: {advice(tray, fed, "")}\n"
 }
 
-// Describes an event that the draft has just recorded.
-pub fn progress(draft: Draft, event: Event) -> Text {
+// Describes the scan that the draft has just recorded.
+pub fn scanned(draft: Draft, outcome: Outcome) -> Text {
+  spec event = outcome.event()
   claim every was: Tray, barcode: Barcode {
     if was.accepts(event)
         and draft.tray().follows(was, event)
@@ -236,7 +238,7 @@ pub fn progress(draft: Draft, event: Event) -> Text {
   }
 
   list = draft.tray().scans
-  match event {
+  match outcome {
     :counted(scan) => "counted {list.size} {flagged(draft, scan)}\n"
     :held(scan) => "held {flagged(draft, scan)}\n"
     :aligned(overlap, fed) => {
@@ -255,12 +257,21 @@ pub fn progress(draft: Draft, event: Event) -> Text {
 
       text
     }
-    :restarted | :closed(_) => tally(draft.name, draft.tray())
-    :corrected(_) => {
-      entry = draft.tray().corrections.last() else panic("a correction leaves an entry")
-      entry_lines(entry, "", typed => flagged(draft, typed))
+  }
+}
+
+// Describes the correction that the draft has just recorded.
+pub fn corrected(draft: Draft) -> Text {
+  claim every was: Tray, correction: Correction, barcode: Barcode {
+    if draft.tray().follows(was, :corrected(correction))
+        and shows(:corrected(correction), barcode)
+        and draft.ledger.is_duplicate_in(draft.name, barcode) {
+      warns_of(result, barcode)
     }
   }
+
+  entry = draft.tray().corrections.last() else panic("a correction leaves an entry")
+  entry_lines(entry, "", typed => flagged(draft, typed))
 }
 
 fn flagged(draft: Draft, scan: Scan) -> Text {

@@ -181,9 +181,9 @@ fn handle(message: Message, edit mode: Mode, edit draft: Draft) -> Text {
 
   was_aligning = mode is :aligning(_)
   is_first_held = mode is :awaiting_jam(false)
-  event = mode.step(scan)
-  draft.record(event)
-  var text = report.progress(draft, event)
+  outcome = mode.step(scan)
+  draft.record(outcome.event())
+  var text = report.scanned(draft, outcome)
   if is_first_held { text += report.jam_missing }
   if was_aligning and mode is :unsure(doubt, reach) {
     text += report.unsure(draft.tray(), doubt, reach)
