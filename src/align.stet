@@ -121,9 +121,24 @@ fn count_matches(saved: [Scan], fed: [Scan], overlap: Size) -> Int {
   matches
 }
 
-// Returns the index of an envelope to back up to, from which a clean refeed is sure to line up. If
-// it can, it leaves a readable envelope to spare. This is only advice: the refeed is judged like
-// any other.
+// Where the operator should back up to, by its index in the saved list.
+pub type Advice = at_or_before(Size) | exactly(Size) | restart
+
+pub fn advise(saved: [Scan]) -> Advice {
+  if suggest_start(saved, reach: 0) is some(at) { :at_or_before(at) } else { :restart }
+}
+
+// After a refeed has failed, this goes back by more than `reach` envelopes if it can.
+pub fn advise_retry(saved: [Scan], reach: Size) -> Advice {
+  if suggest_start(saved, reach) is some(at) { return :at_or_before(at) }
+
+  // No longer refeed is sure to work, but a shorter one may be. Going further back has just failed.
+  if advise(saved) is :at_or_before(at) { :exactly(at) } else { :restart }
+}
+
+// Returns the index of an envelope that's more than `reach` from the end, and from which a clean
+// refeed is sure to line up. If it can, it leaves a readable envelope to spare. This is only
+// advice: the refeed is judged like any other.
 pub fn suggest_start(saved: [Scan], reach: Size) -> Size? {
   claim if result is some(at) {
     is_good_advice(saved, reach, at)

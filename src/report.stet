@@ -1,5 +1,5 @@
 // What the operator and the staff are shown.
-import ./align { Doubt }
+import ./align { Advice, Doubt }
 import ./drafts { Draft }
 import ./duplicates { Place }
 import ./ledger { Ledger, TrayName }
@@ -172,7 +172,8 @@ pub fn instructions(name: TrayName, tray: Tray) -> Text {
     return "tray {name} is empty: feed it from its first envelope\n"
   }
 
-  "tray {name} has {envelopes(tray)} saved: {advice(tray, 0, "")}\n"
+  steps = next_steps(tray, align.advise(tray.scans), needs_jam: false)
+  "tray {name} has {envelopes(tray)} saved: {steps}\n"
 }
 
 pub const jam_reminder = "send JAM before you feed, in case older scans are still waiting\n"
@@ -180,19 +181,19 @@ pub const jam_missing = "not counting: send JAM first\n"
 
 const restart_advice = "use `intake restart` and feed the whole tray"
 
-// `signal` is what the operator has to do between backing up and feeding.
-fn advice(tray: Tray, reach: Size, signal: Str) -> Text {
-  if align.suggest_start(tray.scans, reach) is some(at) {
-    return "back up to {envelope_at(tray, at)} or earlier, {signal}and feed again"
+// Puts the advice in words, to end a line with.
+fn next_steps(tray: Tray, advice: Advice, needs_jam: Bool) -> Text {
+  refeed = if needs_jam { "send JAM, and feed again" } else { "and feed again" }
+  match advice {
+    :at_or_before(at) => "back up to {envelope_at(tray, at)} or earlier, {refeed}"
+    :exactly(at) => "back up to exactly {envelope_at(tray, at)}, {refeed}"
+    :restart => "there's too little to line up with, so {restart_advice}"
   }
+}
 
-  // No longer refeed is sure to work, but a shorter one may be. Going further back has just failed.
-  if align.suggest_start(tray.scans, 0) is some(at) {
-    return "back up to exactly {envelope_at(tray, at)}, {signal}and feed again\n"
-      + "if that keeps failing, {restart_advice}"
-  }
-
-  "there's too little to line up with, so {restart_advice}"
+// An exact refeed is the last one that's left to try. Other advice needs no such line.
+fn last_resort_line(advice: Advice) -> Text {
+  if advice is :exactly(_) { "if that keeps failing, {restart_advice}\n" } else { "" }
 }
 
 fn envelope_at(tray: Tray, at: Size) -> Text { "envelope {at + 1} ({tray.scans[at].label()})" }
@@ -204,7 +205,10 @@ table reason(doubt: Doubt) -> Str {
 }
 
 pub fn unsure(tray: Tray, doubt: Doubt, reach: Size) -> Text {
-  text = "UNSURE: {reason(doubt)}\nnot counting: {advice(tray, reach, "send JAM, ")}\n"
+  advice = align.advise_retry(tray.scans, reach)
+  text = "UNSURE: {reason(doubt)}\n"
+    + "not counting: {next_steps(tray, advice, needs_jam: true)}\n"
+    + last_resort_line(advice)
   if doubt is :no_match { text + correction_hint(tray) } else { text }
 }
 
@@ -222,7 +226,10 @@ fn correction_hint(tray: Tray) -> Text {
 
 // For a refeed that stopped after `fed` scans, with no verdict.
 pub fn unfinished(tray: Tray, fed: Size) -> Text {
-  "UNSURE: the refeed ended before it could be lined up\nnot counted: {advice(tray, fed, "")}\n"
+  advice = align.advise_retry(tray.scans, reach: fed)
+  "UNSURE: the refeed ended before it could be lined up\n"
+    + "not counted: {next_steps(tray, advice, needs_jam: false)}\n"
+    + last_resort_line(advice)
 }
 
 // Describes the scan that the draft has just recorded.
