@@ -27,7 +27,12 @@ pub spec fn Mode.is_current(self, list: [Scan]) -> Bool {
   if self is :aligning(refeed) { refeed.saved == list } else { true }
 }
 
-// Every start counts as a jam too, since envelopes may have gone by while nothing was recording.
+// Every start counts as a jam, since envelopes may have gone by while nothing was recording. With
+// `needs_jam`, the input may also hold older scans, and only the operator knows where they end.
+pub fn at_start(saved: [Scan], needs_jam: Bool) -> Mode {
+  if needs_jam { :awaiting_jam(has_held: false) } else { after_jam(saved) }
+}
+
 pub fn after_jam(saved: [Scan]) -> Mode {
   claim if saved.is_empty() {
     result is :counting
@@ -72,7 +77,7 @@ pub fn Mode.step(edit self, scan: Scan) -> Outcome {
   }
 
   match edit self {
-    :awaiting_jam(_) => self = :awaiting_jam(true)
+    :awaiting_jam(_) => self = :awaiting_jam(has_held: true)
     :counting => return :counted(scan)
     :unsure(_, _) => {}
     :aligning(refeed) => {

@@ -3,7 +3,7 @@ import ./align { Advice, Doubt }
 import ./drafts { Draft }
 import ./duplicates { Place }
 import ./ledger { Ledger, TrayName }
-import ./recorder { Outcome }
+import ./recorder { Mode, Outcome }
 import ./scans { Barcode, Scan }
 import ./trays { Correction, Effect, Entry, Tray, shows }
 
@@ -176,7 +176,13 @@ pub fn instructions(name: TrayName, tray: Tray) -> Text {
   "tray {name} has {envelopes(tray)} saved: {steps}\n"
 }
 
-pub const jam_reminder = "send JAM before you feed, in case older scans are still waiting\n"
+// What a scan prints before it reads anything.
+pub fn opening(name: TrayName, tray: Tray, mode: Mode) -> Text {
+  text = instructions(name, tray)
+  if mode is :counting { text } else { text + jam_reminder }
+}
+
+const jam_reminder = "send JAM before you feed, in case older scans are still waiting\n"
 pub const jam_missing = "not counting: send JAM first\n"
 
 const restart_advice = "use `intake restart` and feed the whole tray"

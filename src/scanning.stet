@@ -21,11 +21,11 @@ pub fn record(
   needs_jam: Bool,
 ) -> Bool {
   // Every start counts as a jam, so a resumed tray's refeed isn't counted as new.
-  claim before next_chunk(_) { change_and_show(messages: [:jam]) returned _ }
+  claim before next_chunk(_) { begin returned _ }
 
-  // Only a JAM after the start's own lets a scan be counted or lined up.
+  // With `needs_jam`, only the scanner's JAM lets a scan be counted or lined up.
   claim before Draft.record(_, event) {
-    if needs_jam and handle(:jam).calls.size <= 1 { event is :held(_) }
+    if needs_jam and handle(:jam).calls.size == 0 { event is :held(_) }
   }
 
   // An overlap is certain for the list that the tray has when it's recorded.
@@ -37,17 +37,12 @@ pub fn record(
     message is :jam or given.is_current(draft.tray().scans)
   }
 
-  var mode = Mode.counting, decoder = Decoder.new()
-  change_and_show(edit journal, name, [:jam], edit mode)
-
-  // A port or a pipe may hold older scans, and only the operator knows where they end.
-  if needs_jam { mode = :awaiting_jam(false) }
-  if mode is not :counting { as_cleanup(() => io.write_stdout(report.jam_reminder)) }
+  var mode = begin(edit journal, name, needs_jam), decoder = Decoder.new()
 
   // The scans that arrive during one sync share the next, so a slow disk doesn't fall behind.
   while next_chunk(edit scanner) is some(chunk) {
     invariant is_in_step(journal, name, mode)
-    invariant if needs_jam and handle(:jam).calls.size <= 1 { mode is :awaiting_jam(_) }
+    invariant if needs_jam and handle(:jam).calls.size == 0 { mode is :awaiting_jam(_) }
 
     messages = decoder.decode(chunk)
     if messages.is_empty() { continue }
@@ -70,6 +65,36 @@ pub fn record(
   is_complete
 }
 
+// Catches up with the journal, tells the operator where to feed from, and returns the first mode.
+fn begin(edit journal: Journal, name: TrayName, needs_jam: Bool) -> Mode {
+  claim if succeeds { is_in_step(journal, name, result) }
+  claim if succeeds {
+    if needs_jam {
+      result is :awaiting_jam(_)
+    } else {
+      result == recorder.after_jam(journal.ledger.tray_or_new(name).scans)
+    }
+  }
+
+  claim before io.write_stdout(_) { Journal.change returned _ }
+  claim if succeeds {
+    last report.opening returned text and io.printed() == text.bytes
+  }
+
+  // A scan that a signal ends this early still needs its tray, for the tally.
+  tasks.uncanceled(forever, () => {
+    // This turn records nothing. After it, another run's change to the tray stops this one.
+    journal.change(name, (edit draft) => {
+      if draft.tray().is_closed() { fail Refusal.already_closed }
+    })
+
+    tray = journal.ledger.tray(name)
+    mode = recorder.at_start(tray.scans, needs_jam)
+    io.write_stdout(report.opening(name, tray, mode))
+    mode
+  })
+}
+
 fn next_chunk(edit scanner: io.Reader) -> List<u8>? {
   if tasks.is_canceled() { return none }
   scanner.next() catch io.Error { reason: :canceled, .. } { none }
@@ -77,7 +102,7 @@ fn next_chunk(edit scanner: io.Reader) -> List<u8>? {
 
 // Records these messages, and shows what became of them once that's on the disk.
 fn change_and_show(edit journal: Journal, name: TrayName, messages: [Message], edit mode: Mode) {
-  proved require mode is :counting or is_in_step(journal, name, mode)
+  proved require is_in_step(journal, name, mode)
   claim if succeeds { is_in_step(journal, name, mode) }
   claim before io.write_stdout(_) { Journal.change returned _ }
   claim if succeeds {
@@ -87,11 +112,7 @@ fn change_and_show(edit journal: Journal, name: TrayName, messages: [Message], e
   // A signal doesn't drop scans that have already been read.
   tasks.uncanceled(forever, () => {
     var text = ""
-    journal.change(name, (edit draft) => {
-      if draft.tray().is_closed() { fail Refusal.already_closed }
-      text = handle_all(messages, edit mode, edit draft)
-    })
-
+    journal.change(name, (edit draft) => text = handle_all(messages, edit mode, edit draft))
     io.write_stdout(text)
   })
 }
@@ -105,6 +126,10 @@ spec fn is_in_step(journal: Journal, name: TrayName, mode: Mode) -> Bool {
 
 fn handle_all(messages: [Message], edit mode: Mode, edit draft: Draft) -> Text {
   claim draft.name == (old draft).name
+  claim if old mode is :awaiting_jam(_) and handle(:jam).calls.size == 0 {
+    mode is :awaiting_jam(_)
+  }
+
   claim if succeeds and (old mode).is_current((old draft).tray().scans) {
     mode.is_current(draft.tray().scans)
   }
@@ -121,6 +146,10 @@ fn handle_all(messages: [Message], edit mode: Mode, edit draft: Draft) -> Text {
   var text = ""
   for at, message in messages {
     invariant draft.name == (old draft).name and identical(draft.start, (old draft).start)
+    invariant if old mode is :awaiting_jam(_) and handle(:jam).calls.size == 0 {
+      mode is :awaiting_jam(_)
+    }
+
     invariant if (old mode).is_current((old draft).tray().scans) {
       mode.is_current(draft.tray().scans)
     }
