@@ -43,6 +43,16 @@ pub fn after_jam(saved: [Scan]) -> Mode {
   if saved.is_empty() { :counting } else { :aligning(Refeed.new(saved)) }
 }
 
+// Some scans have been held since the last jam or the start, and haven't been lined up.
+pub fn Mode.has_uncounted_scans(self) -> Bool {
+  match self {
+    :awaiting_jam(has_held) => has_held
+    :counting => false
+    :aligning(refeed) => not refeed.fed.is_empty()
+    :unsure(_, _) => true
+  }
+}
+
 pub fn Mode.step(edit self, scan: Scan) -> Outcome {
   claim match old self {
     :awaiting_jam(_) => result == :held(scan) and self is :awaiting_jam(true)

@@ -230,8 +230,19 @@ fn correction_hint(tray: Tray) -> Text {
   "if the list is wrong, stop and correct it: it ends {ending.join(", ")}\n"
 }
 
+// What a scan prints when it ends. With `is_cut_short`, its last line had no ending.
+pub fn summary(name: TrayName, tray: Tray, mode: Mode, is_cut_short: Bool) -> Text {
+  var text = ""
+  if mode is :aligning(refeed) and mode.has_uncounted_scans() {
+    text += unfinished(tray, refeed.fed.size)
+  }
+
+  if is_cut_short { text += "not counted: the last scan was cut short\n" }
+  text + tally(name, tray)
+}
+
 // For a refeed that stopped after `fed` scans, with no verdict.
-pub fn unfinished(tray: Tray, fed: Size) -> Text {
+fn unfinished(tray: Tray, fed: Size) -> Text {
   advice = align.advise_retry(tray.scans, reach: fed)
   "UNSURE: the refeed ended before it could be lined up\n"
     + "not counted: {next_steps(tray, advice, needs_jam: false)}\n"

@@ -49,20 +49,10 @@ pub fn record(
     change_and_show(edit journal, name, messages, edit mode)
   }
 
-  tray = journal.ledger.tray(name)
-  var summary = "", is_complete = mode is not :unsure(_, _) | :awaiting_jam(true)
-  if mode is :aligning(refeed) and not refeed.fed.is_empty() {
-    summary += report.unfinished(tray, refeed.fed.size)
-    is_complete = false
-  }
-
-  if decoder.is_mid_line() {
-    summary += "not counted: the last scan was cut short\n"
-    is_complete = false
-  }
-
-  as_cleanup(() => io.write_stdout(summary + report.tally(name, tray)))
-  is_complete
+  is_cut_short = decoder.is_mid_line()
+  summary = report.summary(name, journal.ledger.tray(name), mode, is_cut_short)
+  as_cleanup(() => io.write_stdout(summary))
+  not mode.has_uncounted_scans() and not is_cut_short
 }
 
 // Catches up with the journal, tells the operator where to feed from, and returns the first mode.
