@@ -62,35 +62,37 @@ fn scan(folder: Path, name: TrayName, options: ScanOptions) -> u8 {
 
   var intake = Journal.open(folder)
   _tray_lock = intake.lock_tray(name)
-  if options.scanner is some(device) {
-    file = io.open(device.path())
-    _scanner_lock = intake.lock_scanner(file.stat())
-    return scan_until_signal(edit intake, name, file.into_reader(), needs_jam: true)
-  }
+  var scanner = open_scanner(intake, options)
 
-  // A serial port is a terminal too. Any other input is taken for a script's.
-  needs_jam = Terminal.is_terminal(:input)
-  if io.stat("/dev/stdin") is some(input) and input.kind is not :file {
-    _scanner_lock = intake.lock_scanner(input)
-    scan_until_signal(edit intake, name, io.stdin(), needs_jam)
-  } else {
-    scan_until_signal(edit intake, name, io.stdin(), needs_jam)
-  }
-}
-
-// A device has no end, so Ctrl-C is the usual way to finish a tray.
-fn scan_until_signal(
-  edit intake: Journal,
-  name: TrayName,
-  take scanner: io.Reader,
-  needs_jam: Bool,
-) -> u8 {
+  // A device has no end, so Ctrl-C is the usual way to finish a tray.
   (is_complete, received) = sockets.until_signal([:int, :term, :hup], 5s, () => {
-    scanning.record(edit intake, name, edit scanner, needs_jam)
+    scanning.record(edit intake, name, edit scanner.input, scanner.needs_jam)
   })
 
   if received is some(signal) { Signals.exit_with_signal(signal) }
   if is_complete { 0 } else { refused }
+}
+
+// The lock keeps other recorders off the device until this is dropped.
+type Scanner { input: io.Reader, lock: io.Lock?, needs_jam: Bool }
+
+fn open_scanner(intake: Journal, options: ScanOptions) -> Scanner {
+  if options.scanner is some(device) {
+    file = io.open(device.path())
+    lock = intake.lock_scanner(file.stat())
+    return Scanner { input: file.into_reader(), lock, needs_jam: true }
+  }
+
+  // A serial port is a terminal too. Any other input is taken for a script's.
+  needs_jam = Terminal.is_terminal(:input)
+
+  // Readers of a plain file take no scans from each other, so it needs no lock.
+  var lock: io.Lock? = none
+  if io.stat("/dev/stdin") is some(input) and input.kind is not :file {
+    lock = intake.lock_scanner(input)
+  }
+
+  Scanner { input: io.stdin(), lock, needs_jam }
 }
 
 // Opens the journal for a command that doesn't start a new tray.
