@@ -4,8 +4,7 @@
 // *fits* if no envelope then has two different barcodes, and an envelope *matches* if its barcode
 // was read both times.
 import ./overlap_rules {
-  has_code_from, has_match, is_certain, is_good_advice, is_longest, is_possible, has_two_matches,
-  is_match,
+  has_match, has_two_matches, is_certain, is_good_advice, is_longest, is_match, is_possible,
 }
 import ./scans { Scan }
 
@@ -17,7 +16,8 @@ pub type Doubt =
   | too_few_matches
   | several_overlaps  // Duplicates or failed reads make more than one fit.
 
-// `reach` is the longest overlap that fits, which the next try has to exceed.
+// `reach` is the longest overlap that fits. The advice goes back further if it can, but the next
+// try is judged afresh, so a shorter one may line up.
 pub type Verdict = undecided | aligned(overlap: Size) | unsure(doubt: Doubt, reach: Size)
 
 // `longest` is the longest overlap that fits the scans so far. An overlap of 0 always fits.

@@ -81,7 +81,7 @@ pub fn Mode.step(edit self, scan: Scan) -> Outcome {
     }
   }
 
-  // One that gives up asks for more than the operator can have backed up by.
+  // One that gives up says how far the operator can have backed up.
   claim if old self is :aligning(was) and self is :unsure(_, reach) {
     is_longest(was.saved, was.fed + [scan], reach)
   }

@@ -41,7 +41,7 @@ pub fn record(
 
   // The scans that arrive during one sync share the next, so a slow disk doesn't fall behind.
   while next_chunk(edit scanner) is some(chunk) {
-    invariant is_in_step(journal, name, mode)
+    invariant is_up_to_date(journal, name, mode)
     invariant if needs_jam and handle(:jam).calls.size == 0 { mode is :awaiting_jam(_) }
 
     messages = decoder.decode(chunk)
@@ -57,7 +57,7 @@ pub fn record(
 
 // Catches up with the journal, tells the operator where to feed from, and returns the first mode.
 fn begin(edit journal: Journal, name: TrayName, needs_jam: Bool) -> Mode {
-  claim if succeeds { is_in_step(journal, name, result) }
+  claim if succeeds { is_up_to_date(journal, name, result) }
   claim if succeeds {
     if needs_jam {
       result is :awaiting_jam(_)
@@ -92,8 +92,8 @@ fn next_chunk(edit scanner: io.Reader) -> List<u8>? {
 
 // Records these messages, and shows what became of them once that's on the disk.
 fn change_and_show(edit journal: Journal, name: TrayName, messages: [Message], edit mode: Mode) {
-  proved require is_in_step(journal, name, mode)
-  claim if succeeds { is_in_step(journal, name, mode) }
+  proved require is_up_to_date(journal, name, mode)
+  claim if succeeds { is_up_to_date(journal, name, mode) }
   claim before io.write_stdout(_) { Journal.change returned _ }
   claim if succeeds {
     last handle_all(handled) returned text and handled == messages and io.printed() == text.bytes
@@ -108,7 +108,7 @@ fn change_and_show(edit journal: Journal, name: TrayName, messages: [Message], e
 }
 
 // The mode is right for the tray's list, and the journal will take no other run's change to it.
-spec fn is_in_step(journal: Journal, name: TrayName, mode: Mode) -> Bool {
+spec fn is_up_to_date(journal: Journal, name: TrayName, mode: Mode) -> Bool {
   journal.own_tray == name
     and journal.ledger.trays.get(name) is some(tray)
     and mode.is_current(tray.scans)

@@ -35,13 +35,15 @@ spec fn is_merged(was: [Scan], pass: [Scan], start: Int, now: [Scan]) -> Bool {
     }
 }
 
-// With the scanner about to read the real tray's index `next`, counting is in step with the list
-// that an undo would leave, or else it's about to prevent that undo.
-spec fn is_in_step(tray: Tray, next: Int) -> Bool {
+// Counting the real tray's index `next` either puts it in its true place on the list that an undo
+// would leave, or prevents that undo.
+spec fn is_safe_to_count(tray: Tray, next: Int) -> Bool {
   next == tray.undone_list().size or tray.is_crossed_by(0, 1)
 }
 
-pub proof fn after_refeed(
+// If an undo is still allowed after a refeed is lined up, it leaves the real tray, with every
+// barcode that the refeed read.
+pub proof fn undo_is_right_after_refeed(
   real: [Barcode],
   was: Tray,
   start: Size,
@@ -52,7 +54,7 @@ pub proof fn after_refeed(
   require is_pass(was.undone_list(), real, 0), is_pass(fed, real, start), not can_mimic_rescan(real)
   require is_certain(was.scans, fed, overlap), now.follows(was, :aligned(overlap, fed))
   require now.can_undo()
-  claim undoes_to_real(now, real) and is_in_step(now, start + fed.size)
+  claim undoes_to_real(now, real) and is_safe_to_count(now, start + fed.size)
   claim is_merged(was.undone_list(), fed, start, now.undone_list())
 
   spec before = was.undone_list()
@@ -83,9 +85,18 @@ proof fn two_matches_are_true(
   claim start == list.size - overlap
 }
 
-pub proof fn after_count(real: [Barcode], was: Tray, next: Size, scan: Scan, now: Tray) {
-  require is_pass(was.undone_list(), real, 0), is_pass([scan], real, next), is_in_step(was, next)
+// The same goes for each envelope that's counted.
+pub proof fn undo_is_right_after_count(
+  real: [Barcode],
+  was: Tray,
+  next: Size,
+  scan: Scan,
+  now: Tray,
+) {
+  require is_pass(was.undone_list(), real, 0),
+    is_pass([scan], real, next),
+    is_safe_to_count(was, next)
   require now.follows(was, :counted(scan)), now.can_undo()
-  claim undoes_to_real(now, real) and is_in_step(now, next + 1)
+  claim undoes_to_real(now, real) and is_safe_to_count(now, next + 1)
   claim now.undone_list() == was.undone_list() + [scan]
 }
