@@ -1,7 +1,7 @@
 // Keeps every tray, and applies events to them. Its specs say what a duplicate is, and
 // duplicates.stet finds them.
 import ./scans { Barcode }
-import ./trays { Event, Refusal, Tray, count_pulls }
+import ./trays { Event, Tray, count_pulls }
 
 const name_bytes = ascii_set_where(c => c is 'a'..='z' | 'A'..='Z' | '0'..='9' | '-' | '_')
 

@@ -1,7 +1,7 @@
 // Why an undo that's still allowed does no harm, however the tray has been fed since its
 // correction. Nothing here runs. `real` is what's printed on the tray's envelopes.
 import ./overlap_rules {
-  can_mimic_rescan, has_two_matches, is_certain, is_match, is_pass, true_without_mimics,
+  can_mimic_rescan, has_two_matches, is_certain, is_pass, true_without_mimics,
 }
 import ./scans { Barcode, Scan }
 import ./trays { Correction, Tray }
