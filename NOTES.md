@@ -31,26 +31,16 @@
 - A barcode is printable ASCII, and its case matters. Any other line is an unreadable envelope.
   `JAM` and `NOREAD` are never barcodes, in any case.
 - A last line with no ending may be half of a barcode, so it's reported and not recorded.
-- Half a line joins the next, so it spoils a `JAM`, which has to be sent again. The joined line is
-  taken for an envelope, so in mid-tray it can be counted.
 - A tray's name has only letters, digits, `-` and `_`, and any number of trays may be open.
 - A tray is created by its first envelope, even one that's unreadable or only held. A `scan` that
   reads no envelope prints a tally, but creates no tray.
-- A copy is an envelope that's on the list or was pulled from it, even before a restart. One whose
-  pull was undone no longer counts as pulled.
-- A tray with nothing saved has no overlap to find, so it's fed from its first envelope.
-- A rescan supplies a barcode that the first pass missed. An unreadable rescan erases nothing.
-- Duplicates are counted as envelopes, and don't keep a tray from closing.
 - A tray can be closed after a refeed that wasn't lined up, if its saved list meets the hand count.
-  The receipt names each barcode that was seen in the tray but isn't on its list.
 - Closing a tray again with the same count prints its receipt again, with any newer duplicates.
-- A tray can't be closed, restarted or corrected while it's being scanned. If its lock is removed
-  and another run does change it, `scan` stops at its next line with exit code 2, and records
-  nothing more.
+- A tray can't be closed or restarted while it's being scanned. If its lock is removed and another
+  run does change it, `scan` stops at its next line with exit code 2, and records nothing more.
 - The spaces around a typed CODE are ignored, but a tab or a line ending anywhere in it is a wrong
   command line. So is a number that's too large for a signed 64-bit integer.
-- A barcode can be keyed as unreadable. Keying `?` on an unreadable envelope is keying what's
-  already there.
+- Keying `?` on an unreadable envelope is refused, as keying what's already there.
 - Ctrl-C, SIGTERM or SIGHUP saves the scans that have been read, prints the tally, and ends `scan`
   by that signal. If saving takes over 5 seconds, it ends without them.
 - A `JAM` gives up the scans held before it, so a scan that ends right after one exits with 0.
@@ -58,7 +48,4 @@
   ends. One that's suspended while it waits adds up to a third of a second to each of their turns,
   and they then go in no set order.
 - A sync that fails or is killed leaves a file named `syncing.N` in the folder. The next change or
-  `corrections` then replaces the journal with a fresh copy, and needs room for it. So whoever makes
-  changes has to be able to write the folder, as well as the journal.
-- A command that changes the records warns of an unfinished end twice: when it reads the journal and
-  ignores that end, and when it drops it. `init` reads nothing, so it doesn't warn.
+  `corrections` then replaces the journal with a fresh copy, and needs room for it.
