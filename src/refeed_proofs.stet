@@ -118,6 +118,7 @@ pub fn advised_refeed_lines_up(
     // The true overlap keeps the recorder waiting until the last scan, and is then the only certain
     // one.
     prove pass[..at] + [scan] == pass[..at + 1]
+    prove if at + 1 == pass.size { pass[..at] + [scan] == pass }
     prove is_possible(saved, pass[..at + 1], pass.size)
     prove is_certain(saved, pass, pass.size)
     prove every overlap in 0..saved.size + 1 {
